@@ -1,0 +1,116 @@
+// Turns the lines of a capture file into the events that happened at the bench.
+import time
+import ./devices { Amount, Kind }
+import ./tags { Tag }
+
+// Times are the capture's wall clock, which has no zone, and are kept as if it were UTC.
+pub data Scan { line: Int, at: Moment, tag: Tag }
+pub data Measurement { line: Int, at: Moment, kind: Kind, amount: Amount }
+
+pub type Event =
+  | scan(Scan)
+  | measurement(Measurement)
+  | tank_change(Text?)  // The name is none if it couldn't be read.
+  | pause               // The bench was quiet for too long for a fish to be in hand still.
+  | damage              // Something is missing here, and it may have been any fish's scan.
+
+pub table Fault   | message: Str {
+  no_time         | "expected a time, such as 2027-01-07 08:14:03"
+  unrecognized    | "expected a tag, a weight, a length or TANK and a name"
+  clock_went_back | "its time is earlier than the one before"
+}
+
+pub data Problem { line: Int, fault: Fault }
+
+pub type Capture {
+  max_pause: Duration,
+  pub readonly events: List<Event> = [],
+  pub readonly problems: List<Problem> = [],
+  line: Int = 0,
+  last_activity: Moment? = none,
+  has_untimed_damage: Bool = false,  // since the last activity or tank change
+}
+
+pub fn Capture.new(max_pause: Duration) -> Capture { Capture { max_pause } }
+
+pub fn Capture.add_line(edit self, line: [u8]) {
+  @line += 1
+  (stamp, body) = split_time(line.trim())
+  if body.is_empty() or body.starts_with("#") { return }
+  if tank_name(body) is some(name) { return @change_tank(name) }
+
+  at = stamp else return @add_unreadable(body, :no_time)
+  match devices.recognize(body.utf8_lossy()) {
+    some(:tag(tag)) => {
+      @advance_clock(at)
+      @events.push(:scan(Scan { line: @line, at, tag }))
+    }
+    some(:reading(kind, amount)) => {
+      @advance_clock(at)
+      @events.push(:measurement(Measurement { line: @line, at, kind, amount }))
+    }
+    // This isn't activity, or a scale that reports all the time would hide every pause.
+    some(:idle) => {}
+    none => {
+      @advance_clock(at)
+      @add_unreadable(body, :unrecognized)
+    }
+  }
+}
+
+fn Capture.change_tank(edit self, name: Text?) {
+  @events.push(:tank_change(name))
+  @has_untimed_damage = false
+}
+
+fn Capture.add_unreadable(edit self, body: [u8], fault: Fault) {
+  // If this was a tank line, the fish after it mustn't be recorded in the tank before.
+  if body.lower_ascii().contains("tank") { @change_tank(none) }
+  @add_damage(fault)
+  @has_untimed_damage = fault == :no_time
+}
+
+fn Capture.add_damage(edit self, fault: Fault) {
+  @problems.push(Problem { line: @line, fault })
+  @events.push(:damage)
+}
+
+fn Capture.advance_clock(edit self, now: Moment) {
+  if @last_activity is some(before) {
+    if now < before {
+      @add_damage(:clock_went_back)
+    } else if now - before > @max_pause {
+      @events.push(:pause)
+
+      // A line with no time may have come on either side of the pause.
+      if @has_untimed_damage { @events.push(:damage) }
+    }
+  }
+
+  @last_activity = now
+  @has_untimed_damage = false
+}
+
+// Returns the time that a line begins with, if it has one, and the rest of the line.
+fn split_time(line: [u8]) -> (Moment?, [u8]) {
+  if line.size > 10 and line[10] is ' ' | 'T' and time.Date.parse(line[..10]) is some(date) {
+    (clock, rest) = first_word(line[11..])
+    if time.TimeOfDay.parse(clock) is some(time_of_day) { return (date.at(time_of_day), rest) }
+  }
+
+  (none, line)
+}
+
+fn tank_name(body: [u8]) -> Text? {
+  (keyword, rest) = first_word(body)
+  if not keyword.equals_no_case_ascii("tank") { return none }
+  name = try rest.utf8()
+  if name.is_empty() or name.chars.any(c => c.is_unsafe_to_print()) { none } else { name }
+}
+
+const blanks = ascii_set(" \t")
+
+fn first_word(text: [u8]) -> ([u8], [u8]) {
+  end = text.find_in(blanks) else text.size
+  (text[..end], text[end..].trim())
+}

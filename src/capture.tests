@@ -1,0 +1,96 @@
+const fish = "985.121002345678"
+
+fn read_lines(lines: [Str]) -> Capture {
+  var capture = Capture(2m)
+  for line in lines { capture.add_line(line) }
+  capture
+}
+
+fn outline(lines: [Str]) -> Text {
+  words: List<Text> = read_lines(lines).events.map(event => match event {
+    :scan(_) => "scan"
+    :measurement(measurement) => "{measurement.kind.name}"
+    :tank_change(name) => "tank({name else "?"})"
+    :pause => "pause"
+    :damage => "damage"
+  })
+
+  words.join(" ")
+}
+
+test "events keep their line, time and value" {
+  capture = read_lines([
+    "# Spring grading",
+    "2027-01-07 08:14:03 {fish}",
+    "",
+    "2027-01-07T08:14:05.250\t250.4 g  ",
+  ])
+  at = time.parse("2027-01-07T08:14:03Z") else panic("that's a time")
+  expect capture.events == [
+    :scan(Scan { line: 2, at, tag: Tag { code: 985, serial: 121_002_345_678 } }),
+    :measurement(Measurement { line: 4, at: at + 2250ms, kind: :weight, amount: 250.4 }),
+  ]
+  expect capture.problems.is_empty()
+}
+
+test "a tank line needs no time" {
+  expect outline([each("TANK Raceway 2", "2027-01-07 08:00:00 tank  Raceway 2 ")])
+    == "tank(Raceway 2)"
+}
+
+test "comments and empty lines may have a time" {
+  expect outline([each("2027-01-07 08:00:00", "2027-01-07 08:00:00 # torn fin", " ")]) == ""
+}
+
+test "a damaged tank line still ends the tank" {
+  line = each("TANK", "TANK:4", "2027-01-07 08:0 TANK 4", "TANK 4\u{1b}[2J", "TANK 4\r250 g")
+  expect outline([line]) == "tank(?) damage"
+}
+
+test "only a silence over the limit is a pause" {
+  expect outline(["2027-01-07 23:59:00 {fish}", "2027-01-08 00:01:00 250 g"]) == "scan weight"
+  expect outline(["2027-01-07 23:59:00 {fish}", "2027-01-08 00:01:00.001 250 g"])
+    == "scan pause weight"
+}
+
+test "an idle scale doesn't hide a pause" {
+  expect outline([
+    "2027-01-07 08:00:00 {fish}",
+    "2027-01-07 08:01:30 ST,+00000.0  g",
+    "2027-01-07 08:03:00 250 g",
+  ]) == "scan pause weight"
+}
+
+test "a pause clears only the damage that's known to come before it" {
+  first = "2027-01-07 08:00:00 {fish}"
+  last = "2027-01-07 09:00:00 {fish}"
+  expect outline([first, "2027-01-07 08:00:01 985.12", last]) == "scan damage pause scan"
+  expect outline([first, "2027-01-07 08:59:59 985.12", last]) == "scan pause damage scan"
+  expect outline([first, "985.12", last]) == "scan damage pause damage scan"
+  expect outline([first, "985.12", "TANK 2", last]) == "scan damage tank(2) pause scan"
+}
+
+test "each problem is reported with its line" {
+  lines = [
+    "2027-01-07 08:00:05 985.12",
+    "2027-02-30 08:00:06 250 g",
+    "2027-01-07 08:00:04 250 g",
+    "2027-01-07 08:00:04 312 mm",
+  ]
+  expect outline(lines) == "damage damage damage weight length"
+  expect read_lines(lines).problems == [
+    Problem { line: 1, fault: :unrecognized },
+    Problem { line: 2, fault: :no_time },
+    Problem { line: 3, fault: :clock_went_back },
+  ]
+}
+
+test "a line with a damaged byte is read, or reported as damage" (position: u8, new_byte: u8?) {
+  var line = concat(["2027-01-07 08:00:00 ", each(fish, "ST,GS,+0.2504 kg", "31.2 cm", "TANK 4")])
+  index = Int(position) % line.size
+  if new_byte is some(byte) { line[index] = byte } else { line.truncate(index) }
+
+  var capture = Capture(2m)
+  capture.add_line(line)
+  expect capture.problems.size == capture.events.count(event => event is :damage)
+}
