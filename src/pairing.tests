@@ -1,0 +1,129 @@
+import ./capture { Measurement, Scan }
+
+// A script has a letter for each event. A, B and C are scans of three fish, w is a weight, l a
+// length, | a tank change, _ a pause and ? damage.
+fn events_of(script: Str) -> List<Event> {
+  at = Moment.epoch()
+  script.bytes.map(letter => match letter {
+    'w' => Event.measurement(Measurement { line: 1, at, kind: :weight, amount: 250 })
+    'l' => :measurement(Measurement { line: 1, at, kind: :length, amount: 300 })
+    '|' => :tank_change("next")
+    '_' => :pause
+    '?' => :damage
+    else => :scan(Scan { line: 1, at, tag: Tag { code: 985, serial: letter } })
+  })
+}
+
+fn letter_of(handling: Handling) -> u8 { u8(handling.tag.serial) }
+
+// Returns the script with each measurement replaced by its fish's letter in lower case, or by ! if
+// it's uncertain.
+fn owners(script: Str) -> Text {
+  pairing = pair(events_of(script))
+  var marked = copy script.bytes
+  for handling in pairing.handlings {
+    if handling.weight is some(at) { marked[at] = letter_of(handling).lower_ascii() }
+    if handling.length is some(at) { marked[at] = letter_of(handling).lower_ascii() }
+  }
+
+  for entry in pairing.uncertain { marked[entry.measurement] = '!' }
+  marked.utf8_lossy()
+}
+
+fn handled(script: Str) -> Text {
+  pair(events_of(script)).handlings.map(letter_of).utf8_lossy()
+}
+
+// Returns the reason and the candidates of each uncertain measurement.
+fn doubts(script: Str) -> List<Text> {
+  pairing = pair(events_of(script))
+  pairing.uncertain.map(entry => {
+    candidates = pairing.handlings[entry.candidates_from..entry.candidates_to].map(letter_of)
+    "{entry.reason.name}({candidates.utf8_lossy()})"
+  })
+}
+
+test "the usual steps" {
+  expect owners("") == ""
+  expect owners("AwlBwlAwl") == "AaaBbbAaa"
+  expect handled("AwlBwlAwl") == "ABA"
+}
+
+test "a double scan makes no second record" {
+  script = each("AAwl", "AwAl", "AwlA", "AAAwAAlA")
+  expect handled(script) == "A"
+  expect owners(script) == script.replace("w", "a").replace("l", "a")
+}
+
+test "a skipped weight or length leaves the other" {
+  expect owners("AwBwCwl") == "AaBbCcc"
+  expect owners("AlBlCwl") == "AaBbCcc"
+}
+
+test "a weight after two fish's scans is left unassigned" {
+  expect owners("ABwlCwl") == "AB!!Ccc"
+  expect doubts(each("ABw", "ABABw", "AwlABw")) == ["several_scans(AB)"]
+  expect handled("ABABw") == "AB"
+}
+
+test "a late double scan after a mix-up doesn't take the next fish's weight" {
+  expect owners("AwlABwlBwl") == "AaaAB!!B!!"
+  expect owners("ABwl|Bwl") == "AB!!|Bbb"
+}
+
+test "a missed scan doesn't give the fish before another's numbers" {
+  expect owners("Awlwl") == "Aaa!!"
+  expect owners("Awwl") == "Aa!!"
+  expect owners("Alwl") == "Aa!!"
+  expect owners("AwlAwl") == "AaaA!!"
+  expect doubts("Awll") == ["missed_scan(A)"]
+}
+
+test "a length between one fish's weight and the next's may be either's" {
+  expect doubts("AwBl") == ["length_was_owed(AB)"]
+  expect doubts("wBl") == ["no_scan()", "length_was_owed(B)"]
+}
+
+test "nothing is paired across a tank change or a pause" {
+  gap = each("|", "_")
+  expect doubts("A{gap}wl") == ["no_scan()", "no_scan()"]
+  expect owners("Aw{gap}l") == "Aa{gap}!"
+  expect owners("A{gap}Bw{gap}Cl") == "A{gap}Bb{gap}Cc"
+  expect handled("Awl{gap}Awl") == "AA"
+}
+
+test "damage may hide another fish's scan" {
+  expect doubts(each("A?w", "?Aw", "Aw?l")) == ["damage(A)"]
+  expect owners("A?wlBwl") == "A?!!Bbb"
+}
+
+test "a record has the tank that the fish was scanned in" {
+  pairing = pair(events_of("Aw|Bww"))
+  expect pairing.handlings[0].tank is none
+  expect pairing.handlings[1].tank == "next" and pairing.uncertain[0].tank == "next"
+}
+
+// What a worker does with one fish, where F is its scan.
+table Slip     | steps: Str {
+  no_slip      | "Fwl"
+  double_scan  | "FFwl"
+  second_scan  | "FwFl"
+  late_scan    | "FwlF"
+  no_scan      | "wl"
+  no_weight    | "Fl"
+  no_length    | "Fw"
+  garbled_scan | "?wl"
+  garbled_size | "Fw?"
+  new_tank     | "|Fwl"
+}
+
+test "with one slip for each fish, no fish gets another's measurement" {
+  var script = "", truth = ""
+  for fish in ["A", "B", "C", "D"] {
+    steps = each(Slip.all).steps.replace("F", fish)
+    script += steps
+    truth += steps.replace("w", fish.lower_ascii()).replace("l", fish.lower_ascii())
+  }
+
+  for at, mark in owners(script).bytes { expect mark == truth[at] or mark == '!' }
+}
