@@ -1,4 +1,6 @@
 // Decides which fish each measurement belongs to. Events are named by their position in the list.
+part pairing_terms
+
 import ./capture { Event }
 import ./devices { Kind }
 import ./tags { Tag }
@@ -71,10 +73,85 @@ fn just_measured(events: [Event], position: Size) -> Kind? {
 }
 
 pub fn pair(events: [Event]) -> Pairing {
+  // Each measurement goes to one fish or on the uncertain list, and never to both or neither.
+  claim every position, event in events {
+    if event is :measurement(_) { mentions(result.handlings, result.uncertain, position) == 1 }
+  }
+
+  // A fish only gets a weight or a length that followed its scan with no other fish in play.
+  claim every handling in result.handlings { is_sound(events, handling, events.size) }
+
+  // Nothing is paired across a tank change or a pause.
+  claim every handling in result.handlings {
+    every gap, event in events {
+      if event is :tank_change(_) | :pause and gap > handling.scan {
+        every later in gap..events.size { not owns(handling, later) }
+      }
+    }
+  }
+
+  // A fish never gets a weight if another was scanned, or may have been, since the last
+  // measurement, tank change or pause.
+  claim every handling in result.handlings {
+    if handling.weight is some(weight) {
+      every rival in 0..weight {
+        if every i in rival..weight { events[i] is :scan(_) | :damage } {
+          is_scan_of(events[rival], handling.tag)
+        }
+      }
+    }
+  }
+
+  // Scanning, weighing and measuring in the usual way leaves nothing uncertain.
+  claim every entry in result.uncertain {
+    every start: Int { not is_usual(events, start, entry.measurement) }
+  }
+
   var handlings = List<Handling>(), uncertain = List<Uncertain>()
   var tank: Text? = none
   var turn = Turn { first_handling: 0 }
   for position, event in events {
+    invariant turn.first_handling + turn.fish.size == handlings.size
+    invariant every handling in handlings { is_sound(events, handling, position) }
+    invariant every i: Int {
+      mentions(handlings, uncertain, i)
+        == if 0 <= i < position and events[i] is :measurement(_) { 1 } else { 0 }
+    }
+
+    invariant if turn.fish.size == 0 and not turn.has_damage {
+      bench_was_free(events, position)
+        and (turn.progress == :scanned
+          or (position > 0 and events[position - 1] is :measurement(_)))
+    }
+
+    invariant if turn.fish.size == 1 and not turn.has_damage and turn.progress != :finished {
+      is_in_hand(events, handlings[turn.first_handling], turn, position)
+    }
+
+    invariant every tag in turn.fish { was_scanned(events, tag, position) }
+    invariant if position == 0 or events[position - 1] is :tank_change(_) | :pause {
+      turn.fish.size == 0 and not turn.has_damage and turn.progress == :scanned
+    }
+
+    invariant every start: Int {
+      if is_clean_scan(events, start, position) {
+        turn.fish.size == 1
+          and not turn.has_damage
+          and turn.progress == :scanned
+          and handlings[turn.first_handling].scan == start
+      }
+    }
+
+    invariant every start: Int {
+      if is_clean_weighing(events, start, position) {
+        turn.fish.size == 1 and not turn.has_damage and turn.progress == :weighed
+      }
+    }
+
+    invariant every entry in uncertain {
+      every start: Int { not is_usual(events, start, entry.measurement) }
+    }
+
     match event {
       :scan(scan) => {
         // A double scan doesn't begin a turn, or it would take the weight of a fish that's missed.

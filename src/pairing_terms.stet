@@ -1,0 +1,84 @@
+// The terms that `pair`'s claims and invariants are written in. None of this runs.
+part of pairing
+
+spec fn is_scan_of(event: Event, tag: Tag) -> Bool { event is :scan(scan) and scan.tag == tag }
+
+spec fn is_reading(event: Event, kind: Kind) -> Bool {
+  event is :measurement(measurement) and measurement.kind == kind
+}
+
+spec fn owns(handling: Handling, position: Int) -> Bool {
+  (handling.weight is some(weight) and weight == position)
+    or (handling.length is some(length) and length == position)
+}
+
+// Whether no other fish can have been scanned and waiting when the event at `position` came.
+spec fn bench_was_free(events: [Event], position: Int) -> Bool {
+  position == 0 or (0 < position <= events.size and events[position - 1] is not :scan(_) | :damage)
+}
+
+// Whether the events from a handling's scan up to `end` are all that fish's own, and no other was
+// waiting before them.
+spec fn is_alone_until(events: [Event], handling: Handling, end: Int) -> Bool {
+  handling.scan < end <= events.size
+    and bench_was_free(events, handling.scan)
+    and every i in handling.scan..end {
+      is_scan_of(events[i], handling.tag)
+        or (handling.weight is some(weight) and weight == i and is_reading(events[i], :weight))
+    }
+}
+
+spec fn is_sound(events: [Event], handling: Handling, end: Int) -> Bool {
+  handling.scan < end <= events.size
+    and is_scan_of(events[handling.scan], handling.tag)
+    and (if handling.weight is some(at) {
+      at < end and is_reading(events[at], :weight) and is_alone_until(events, handling, at)
+    })
+    and (if handling.length is some(at) {
+      at < end and is_reading(events[at], :length) and is_alone_until(events, handling, at)
+    })
+}
+
+spec fn is_in_hand(events: [Event], handling: Handling, turn: Turn, position: Int) -> Bool {
+  is_alone_until(events, handling, position)
+    and (every tag: Tag { turn.fish.has(tag) == (tag == handling.tag) })
+    and (handling.weight is none) == (turn.progress == :scanned)
+    and handling.length is none
+}
+
+// Whether the fish was scanned before `end`, with no tank change or pause since.
+spec fn was_scanned(events: [Event], tag: Tag, end: Int) -> Bool {
+  decreases end
+
+  if end <= 0 or end > events.size or events[end - 1] is :tank_change(_) | :pause { return false }
+  is_scan_of(events[end - 1], tag) or was_scanned(events, tag, end - 1)
+}
+
+// Whether `start..end` is one or more scans of a new fish, while no other was waiting.
+spec fn is_clean_scan(events: [Event], start: Int, end: Int) -> Bool {
+  0 <= start < end <= events.size
+    and bench_was_free(events, start)
+    and events[start] is :scan(scan)
+    and not was_scanned(events, scan.tag, start)
+    and every i in start..end { is_scan_of(events[i], scan.tag) }
+}
+
+spec fn is_clean_weighing(events: [Event], start: Int, end: Int) -> Bool {
+  is_clean_scan(events, start, end - 1)
+    and end <= events.size
+    and is_reading(events[end - 1], :weight)
+}
+
+// Whether the event at `position` is the weight or the length of a usual handling from `start`.
+spec fn is_usual(events: [Event], start: Int, position: Int) -> Bool {
+  is_clean_weighing(events, start, position + 1)
+    or (is_clean_weighing(events, start, position)
+      and position < events.size
+      and is_reading(events[position], :length))
+}
+
+// How many times the event at `position` is given to a fish or listed as uncertain.
+spec fn mentions(handlings: [Handling], uncertain: [Uncertain], position: Int) -> Int {
+  handlings.count(handling => owns(handling, position))
+    + uncertain.count(entry => entry.measurement == position)
+}
