@@ -14,6 +14,17 @@ pub type Event =
   | pause               // The bench was quiet for too long for a fish to be in hand still.
   | damage              // Something is missing here, and it may have been any fish's scan.
 
+// These two are for a position that the pairing gave as a scan's or as a measurement's.
+pub fn Event.as_scan(self) -> Scan {
+  :scan(scan) = self else panic("the event is a scan")
+  scan
+}
+
+pub fn Event.as_measurement(self) -> Measurement {
+  :measurement(measurement) = self else panic("the event is a measurement")
+  measurement
+}
+
 pub table Fault   | message: Str {
   no_time         | "expected a time, such as 2027-01-07 08:14:03"
   unrecognized    | "expected a tag, a weight, a length or TANK and a name"
