@@ -1,19 +1,39 @@
+// Reads a capture file, and prints the growth histories and the uncertain measurements.
 import cli
 import io
-import ./tags
+import ./capture { Capture }
+import ./report { Report }
+import ./tags { Spelling }
 
-// Prints both spellings of each tag in a capture file.
-data Options { file: cli.File? }
+// Pairs a hatchery's tag scans with its weights and lengths, and prints each trout's growth.
+data Options {
+  file: cli.FileOrDash?,          // the capture file, or else standard input
+  spelling: Spelling = :decimal,  // how to print tags
+  max_pause: Pause = 2m,          // pair nothing across a longer silence
+}
 
-Options is cli.Cli { file as "FILE" }
+type Pause = Duration where it > 0s, "must be more than 0s"
+
+Options is cli.Cli { file as "FILE", spelling as "--tags" }
+
+fn read_capture(options: Options) -> Capture {
+  var lines = Capture(options.max_pause)
+  io.reader_or_stdin(options.file?.path()).each_line(f: line => lines.add_line(line))
+  lines
+}
 
 fn main() -> u8 {
   options = cli.read<Options>("trout") catch e { return cli.report(e) }
-  io.reader_or_stdin(options.file?.path()).each_line(f: line => {
-    if tags.parse(line) is some(tag) { Console.print("{tag.spell(:decimal)} {tag.spell(:hex)}") }
-  }) catch e {
-    return io.report(2, "trout: {e}")
+  input = read_capture(options) catch e { return io.report(2, "trout: {e}") }
+  output = Report(input.events, options.spelling).text()
+  io.with_stdout(add => add(output)) catch e {
+    return io.report(3, "trout: the output is incomplete: {e}")
   }
 
-  0
+  // These come last, so that a long report doesn't scroll them away.
+  for problem in input.problems {
+    io.print_error("trout: line {problem.line}: {problem.fault.message}")
+  }
+
+  if input.problems.is_empty() { 0 } else { 1 }
 }

@@ -1,9 +1,89 @@
 // These tests run the real main on a simulated machine.
-import server/scenarios { CommandResult, run_command }
+import server/scenarios { CommandResult, run_command, start_command }
 
-test "a tag is printed in both spellings" with scenarios {
-  scenarios.run(main, autostart: false, () => {
-    expect run_command("", input: "3D91C2C4D44CE\n")
-      == CommandResult { stdout: "985.121002345678 3D9.1C2C4D44CE\n" }
+const sample: [u8] = embed "../examples/capture.txt"
+const sample_report: [u8] = embed "../examples/report.txt"
+
+fn with_tool(scene: fn()) {
+  scenarios.run(main, autostart: false, files: [("in", sample.utf8_lossy())], scene)
+}
+
+// Puts the same time before each line.
+fn stamped(lines: [Text]) -> Text { lines.map(line => "2027-01-07 08:00:00 {line}\n").join("") }
+
+test "the sample, from a file or from standard input" with scenarios {
+  with_tool(() => {
+    expected = CommandResult { stdout: sample_report.utf8_lossy() }
+    expect run_command("in") == expected
+    expect run_command("", input: sample.utf8_lossy()) == expected
+    expect run_command("-", input: "\u{feff}" + sample.utf8_lossy().replace("\n", "\r\n"))
+      == expected
   })
+}
+
+test "an empty capture" with scenarios {
+  with_tool(() => {
+    expect run_command("", input: "") == CommandResult {
+      stdout: "Growth histories: 0 fish, 0 handlings\n(none)\n\nUncertain measurements: 0\n(none)\n",
+    }
+  })
+}
+
+test "tags can be printed in hexadecimal" with scenarios {
+  with_tool(() => {
+    output = run_command("in --tags hex").stdout
+    expect output.contains("3D9.1C2C4D44E5 or 3D9.1C2C4D4512") and not output.contains("985.")
+  })
+}
+
+test "--max-pause sets how long a scan waits for its weight" with scenarios {
+  with_tool(() => {
+    input = "2027-01-07 08:00:00 985.000000000001\n2027-01-07 08:03:00 250 g\n"
+    expect run_command("", input: input).stdout.contains("Uncertain measurements: 1\n")
+    expect run_command("--max-pause 3m", input: input).stdout
+      .contains("Uncertain measurements: 0\n")
+    expect run_command("--max-pause 0s", input: input).exit_code == 2
+  })
+}
+
+test "a long list of candidates is cut short, and a fish is named once" with scenarios {
+  with_tool(() => {
+    var lines = List.filled_by(6, n => "985.00000000000{n}")
+    lines += ["250 g", "985.000000000009", "985.000000000005", "300 mm"]
+    output = run_command("", input: stamped(lines)).stdout.replace("985.00000000000", "#")
+    expect output.contains("  #2 or #3 or #4 or #5 or another since line 1\n")
+    expect output.contains("  #4 or #5 or #9 or another since line 1\n")
+  })
+}
+
+test "a damaged line is named, and the rest is still reported" with scenarios {
+  with_tool(() => {
+    result = run_command("", input: stamped(["985.000000000001", "985.0000", "250 g"]))
+    expect result.exit_code == 1
+    expect result.stderr == "trout: line 2: expected a tag, a weight, a length or TANK and a name\n"
+    expect result.stdout.contains("250  g     a line before it is damaged  985.000000000001\n")
+  })
+}
+
+test "a file that can't be read" with scenarios {
+  with_tool(() => {
+    expect run_command("x")
+      == CommandResult { exit_code: 2, stderr: "trout: \"x\": no such file or folder\n" }
+  })
+}
+
+test "a reader that goes away ends the tool with 141" with scenarios {
+  with_tool(() => {
+    process = start_command("in")
+    process.close_output()
+    expect process.wait_for_exit(1m) == 141
+  })
+}
+
+test "a capture with a damaged byte still gets a report" (position: u16, new_byte: u8) {
+  var input = copy sample
+  input[Int(position) % input.size] = new_byte
+  var damaged = Capture(2m)
+  for line in input.split('\n') { damaged.add_line(line) }
+  expect Report(damaged.events, :decimal).text().starts_with("Growth histories")
 }

@@ -2,5 +2,18 @@
 # Tries the built program, $PROGRAM, in an empty folder.
 set -eu
 
-echo 3D91C2C4D44CE | "$PROGRAM" > out
-echo '985.121002345678 3D9.1C2C4D44CE' | diff - out
+cat > in <<'END'
+TANK 1
+2027-01-07 08:00:00 3D9.1C2C4D44CE
+2027-01-07 08:00:05 250.4 g
+END
+"$PROGRAM" in > out
+grep -q '^985.121002345678 .* 250.4$' out
+
+# A report that can't be written mustn't look like a success.
+if [ -w /dev/full ]; then
+  code=0
+  "$PROGRAM" in > /dev/full 2> err || code=$?
+  [ "$code" = 3 ]
+  grep -q 'the output is incomplete' err
+fi
