@@ -2,19 +2,20 @@
 import cli
 import io
 import ./capture { Capture }
-import ./report { Report }
+import ./report { Report, Section }
 import ./tags { Spelling }
 
 // Pairs a hatchery's tag scans with its weights and lengths, and prints each trout's growth.
 data Options {
   file: cli.FileOrDash?,          // the capture file, or else standard input
+  csv: Section?,                  // print one list as CSV, for a spreadsheet
   spelling: Spelling = :decimal,  // how to print tags
   max_pause: Pause = 2m,          // pair nothing across a longer silence
 }
 
 type Pause = Duration where it > 0s, "must be more than 0s"
 
-Options is cli.Cli { file as "FILE", spelling as "--tags" }
+Options is cli.Cli { file as "FILE", csv as "--csv", spelling as "--tags" }
 
 fn read_capture(options: Options) -> Capture {
   var lines = Capture(options.max_pause)
@@ -25,7 +26,8 @@ fn read_capture(options: Options) -> Capture {
 fn main() -> u8 {
   options = cli.read<Options>("trout") catch e { return cli.report(e) }
   input = read_capture(options) catch e { return io.report(2, "trout: {e}") }
-  output = Report(input.events, options.spelling).text()
+  findings = Report(input.events, options.spelling)
+  output = if options.csv is some(section) { findings.csv(section) } else { findings.text() }
   io.with_stdout(add => add(output)) catch e {
     return io.report(3, "trout: the output is incomplete: {e}")
   }

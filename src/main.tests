@@ -46,6 +46,45 @@ test "--max-pause sets how long a scan waits for its weight" with scenarios {
   })
 }
 
+fn csv_file(rows: [Text]) -> Text { "\u{feff}{rows.join("\r\n")}\r\n" }
+
+// The writer quotes every cell of a row in which it marked one.
+fn quoted(row: Str) -> Text { row.split(',').map(cell => "\"{cell}\"").join(",") }
+
+test "each list as CSV" with scenarios {
+  with_tool(() => {
+    expect run_command("in --csv histories") == CommandResult {
+      stdout: csv_file([
+        "Tag,Time,Line,Tank,Weight g,Gain g,g/day,Length mm,Gain mm,mm/day",
+        quoted("'985.121002345678,2027-01-07 08:14:03,2,Raceway 1,250.4,,,281,,"),
+        quoted("'985.121002345678,2027-02-06 09:02:10,13,Raceway 2,310.4,60,2,301,20,0.667"),
+        quoted("'985.121002345701,2027-01-07 08:14:31,7,Raceway 1,198,,,262,,"),
+        quoted("'985.121002345701,2027-02-06 09:02:40,16,Raceway 2,,,,,,"),
+        quoted("'985.121002345746,2027-02-06 09:02:52,17,Raceway 2,,,,,,"),
+      ]),
+    }
+
+    expect run_command("in --csv uncertain --tags hex") == CommandResult {
+      stdout: csv_file([
+        "Time,Line,Tank,Amount,Unit,Why,Scanned fish",
+        quoted(
+          "2027-02-06 09:02:58,18,Raceway 2,243.5,g,more than one fish was scanned,"
+            + "'3D9.1C2C4D44E5 or 3D9.1C2C4D4512"
+        ),
+        "2027-02-06 09:03:30,20,Raceway 3,279,mm,no fish was scanned,",
+      ]),
+    }
+  })
+}
+
+test "in CSV a tank's name is no formula, and a loss is still a number" with scenarios {
+  with_tool(() => {
+    input = stamped(["985.000000000001", "250 g", "TANK =1+1,x", "985.000000000001", "240.5 g"])
+    expect run_command("--csv histories", input: input).stdout
+      .contains(`,"'=1+1,x","240.5","-9.5",`)
+  })
+}
+
 test "a long list of candidates is cut short, and a fish is named once" with scenarios {
   with_tool(() => {
     var lines = List.filled_by(6, n => "985.00000000000{n}")

@@ -1,4 +1,5 @@
 // Lays out the growth histories and the uncertain measurements.
+import csv
 import time
 import unicode
 import ./capture { Event }
@@ -16,11 +17,12 @@ pub fn Report.new(events: [Event], spelling: Spelling) -> Report {
   Report { events, pairing: pairing.pair(events), spelling }
 }
 
-table Content | align: unicode.Align {
-  code        | :left
-  words       | :left
-  time        | :left
-  number      | :right
+// A spreadsheet would take a tag for a number, and round it, unless it's marked as a code.
+table Content | align: unicode.Align | format: csv.ColumnFormat {
+  code        | :left                | :codes
+  words       | :left                | :words
+  time        | :left                | :general
+  number      | :right               | :general
 }
 
 type Sheet { columns: [(Str, Content)], rows: List<List<Text>> }
@@ -113,6 +115,24 @@ fn Sheet.aligned(take self) -> Text {
   if @rows.is_empty() { return "(none)\n" }
   @rows.insert(0, @headings())
   unicode.format_table(@rows, @columns.map(((_, content)) => content.align))
+}
+
+fn Sheet.csv(self) -> Text {
+  var writer = csv.Writer.for_people(',', @columns.map(((_, content)) => content.format))
+  writer.write_row(@headings())
+  for row in @rows { writer.write_row(row) }
+
+  // Excel needs the byte-order mark to show a tank's name that isn't ASCII.
+  "\u{feff}" + writer.take_text()
+}
+
+pub type Section = histories | uncertain
+
+pub fn Report.csv(self, section: Section) -> Text {
+  match section {
+    :histories => @history_sheet().csv()
+    :uncertain => @uncertain_sheet().csv()
+  }
 }
 
 pub fn Report.text(self) -> Text {
