@@ -1,0 +1,38 @@
+#!/bin/sh
+# Runs two large captures through the built program, $PROGRAM, and checks every row.
+set -eu
+
+# 20,000 fish, each handled once a month for a year, by a decimal and a hexadecimal reader in turn.
+# A fish's weight and length follow from its serial and the month. Every 50th misses its scan.
+awk 'BEGIN {
+  for (month = 1; month <= 12; month++) {
+    for (fish = 0; fish < 20000; fish++) {
+      if (fish % 1000 == 0) print "TANK " fish / 1000
+      t = fish * 4
+      at = sprintf("2027-%02d-01 %02d:%02d:%02d", month, t / 3600, t / 60 % 60, t % 60)
+      if (fish % 7 == 0 && fish % 50 != 49) printf "%s 985.%012d\n", at, fish
+      if (fish % 50 != 49) printf (month % 2 ? "%s 985%012d\n" : "%s 3D9.%010X\n"), at, fish
+      printf "%s ST,+%d.5 g\n%s %d mm\n", at, fish + month * 30, at, fish + month * 10
+    }
+  }
+}' > year
+
+"$PROGRAM" year > out
+grep -qx 'Growth histories: 19,600 fish, 235,200 handlings' out
+grep -qx 'Uncertain measurements: 9,600' out
+
+"$PROGRAM" year --csv histories | tr -d "\"'\r" | awk -F, 'NR > 1 {
+  fish = substr($1, 5) + 0
+  month = substr($2, 6, 2) + 0
+  if ($4 != int(fish / 1000) || $5 != fish + month * 30 + 0.5 || $8 != fish + month * 10) wrong++
+  if (month > 1 && ($6 != 30 || $9 != 10)) wrong++
+} END { exit (wrong > 0 || NR != 235201) }'
+
+# Every weight here could be any of 100,000 fish's, which mustn't take quadratic time or space.
+awk 'BEGIN {
+  for (fish = 0; fish < 100000; fish++) printf "2027-01-01 08:00:00 985.%012d\n", fish
+  for (fish = 0; fish < 100000; fish++) print "2027-01-01 08:00:00 250 g"
+}' > crowd
+
+"$PROGRAM" crowd > out
+[ "$(grep -c 'more than one fish was scanned' out)" = 100000 ]
