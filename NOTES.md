@@ -10,6 +10,10 @@
   left unassigned, but the next fish to be scanned starts clean. A crew that always scans one fish
   ahead would get wrong records. Doubting everything after one skipped weight would cover that
   crew, but would cost every other crew the rest of the tank.
+- **Is a fish often scanned again as it's released?** We can't tell that from a fish that's about
+  to be weighed again. So after scan A, weight, length, scan A, the next weight is left unassigned,
+  even if B is scanned first. If an antenna reads every fish on its way out, nearly everything
+  will be uncertain, and this rule should be relaxed.
 - **Should a weight be checked against the fish's history?** It isn't. If one fish is scanned but
   not weighed, and the next is weighed but not scanned, the lines look like one good handling, and
   only a pause between them gives it away.
@@ -23,4 +27,28 @@
 4. A weight that could belong to either of two fish is left unassigned.
 5. No measurement is lost: it's in a fish's history, or on the uncertain list.
 6. A fish that's scanned, weighed and measured in the usual way gets one record with both numbers,
-   however many times the reader saw it.
+   even if it was scanned twice before it was weighed.
+
+## Other rules
+
+- A tag's code is at most 999, and its serial fits in 38 bits. Any other tag is a damaged line.
+- Tags carry no checksum, so one that's damaged into another valid tag is taken for another fish.
+- Amounts are exact to 0.001 g or mm. A finer one is a damaged line, and is never rounded.
+- A reading of zero or less is an empty device. Like an unsettled one, it's skipped, and doesn't
+  end a pause.
+- A fish gets its first weight. A second is uncertain, even if it's the same number, and so is a
+  weight after the length, and any length after either of those.
+- A fish that's scanned and gets no measurement still has a record, with empty cells.
+- Every tank line clears the bench, even if it names the same tank. So a worker can type one to
+  redo a fish.
+- A tank's name holds until the next tank line, even on a later day. It's empty before the first,
+  and after a damaged line with "tank" in it.
+- A time that's earlier than the one before is reported, and counts as a damaged line before it.
+  Times have no zone, so that includes the clocks going back.
+- Histories are sorted by tag and then by time. A record's time and line are its first scan's.
+- A gain is since the fish's last measurement of that kind. Its rate is per calendar day, rounded
+  to three places, and there's none within one day.
+- An uncertain measurement names at most the last four fish that were scanned, and gives the line
+  where any others begin.
+- CSV is meant for a spreadsheet. It has a byte-order mark, and a `'` before each tag, and before a
+  tank's name that would be run as a formula or changed into a number.

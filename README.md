@@ -1,4 +1,68 @@
 # trout
 
-Reads a hatchery's capture file of tag scans, weights and lengths, and builds each trout's growth
-record.
+Reads a hatchery's capture file of tag scans, weights and lengths, and prints each trout's growth
+history, and then the measurements whose fish is uncertain. It never guesses between two fish.
+
+    stet build                                                # builds tmp/main
+    tmp/main examples/capture.txt                             # prints examples/report.txt
+    tmp/main examples/capture.txt --tags hex --max-pause 45s
+    tmp/main examples/capture.txt --csv histories             # or --csv uncertain
+
+With no file it reads standard input, so several days' captures can be joined with `cat`, oldest
+first. It exits with 0, with 1 if some lines were damaged (it names them, and still prints the
+report), with 2 for a wrong option or a file that can't be read, and with 3 if output was lost.
+
+## The capture file
+
+    TANK Raceway 1
+    2027-01-07 08:14:03 985.121002345678
+    2027-01-07 08:14:09 ST,+00250.4  g
+    2027-01-07 08:14:15 281 mm
+
+Each device's line begins with the local date and time. Empty lines and `#` comments are skipped.
+
+| From | After the time |
+|-|-|
+| Tag reader | 15 decimal digits, `985.121002345678`, or 13 hexadecimal, `3D9.1C2C4D44CE`. The dot may be a space, an underscore or left out |
+| Scale | `250.4 g` or `0.2504 kg`, which may follow `ST,`, `ST,GS,` or `ST,NT,`. Unsettled readings (`US,`) are skipped |
+| Measuring board | `281 mm` or `28.1 cm` |
+| A worker | `TANK` and a name, which needs no time |
+
+## Which fish gets a measurement
+
+A fish is scanned, weighed and then measured. A tank line, or a pause of over two minutes
+(`--max-pause`), clears the bench.
+
+| The lines | The result |
+|-|-|
+| scan A, scan A, weight, length | One record for A |
+| scan A, weight, scan B, weight | A record for each, with no length |
+| scan A, scan B, weight | Uncertain: it's A's or B's |
+| scan A, weight, scan B, length | A has its weight. The length is A's or B's |
+| scan A, weight, length, weight | The second weight is uncertain, since a scan may have been missed |
+| scan A, tank line or pause, weight | Uncertain: no fish was scanned |
+| scan A, damaged line, weight | Uncertain: that line may have been another fish's scan |
+
+The report gives line numbers. To settle a doubt, add a scan or put `#` before a line in a copy of
+the capture, and run it again.
+
+## What's proved, and what's tested
+
+Proved for every text: a tag's decimal and hexadecimal spellings both read as that tag, and nothing
+else does.
+
+Proved for every sequence of scans, measurements, tank changes, pauses and damaged lines:
+
+- Each measurement goes to exactly one record, or else once on the uncertain list.
+- Nothing is paired across a tank change, a pause, a damaged line or another fish's scan.
+- A fish gets a weight only if no other was scanned, and no line was damaged, since the last
+  measurement, tank change or pause.
+- A fish that's scanned, weighed and measured in that order gets both numbers, if it's new since
+  the last tank change or pause, and no other scan or damaged line came just before its own.
+
+Only tested: turning lines into that sequence (times, units, tank lines and pauses), that a double
+scan makes no second record, that a length is doubted when the fish before still lacks one, each
+record's tank, the candidates, the gains, and all that's printed, including tags. Another test
+tries every way for four fish to have one slip each, and finds none with another's measurement.
+
+The whole capture is held in memory. 750,000 lines take about half a second and 250 MB.
