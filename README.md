@@ -43,8 +43,8 @@ A fish is scanned, weighed and then measured. A tank line, or a pause of over tw
 | scan A, tank line or pause, weight | Uncertain: no fish was scanned |
 | scan A, damaged line, weight | Uncertain: that line may have been another fish's scan |
 
-The report gives line numbers. To settle a doubt, add a scan or put `#` before a line in a copy of
-the capture, and run it again.
+The report gives line numbers. To settle a doubt, edit a copy of the capture and run it again: put
+`#` before a stray line, or add a missed scan with the same time as its weight.
 
 ## What's proved, and what's tested
 
