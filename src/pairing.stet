@@ -38,6 +38,9 @@ type Turn {
   // If the turn before ended on a weight, this is that turn's first handling.
   length_owed_from: Size? = none,
   fish: Set<Tag> = Set(),
+
+  // If damage began this turn, this may be a fish of an earlier one.
+  last_scanned: Tag? = none,
   has_damage: Bool = false,
   progress: Progress = :scanned,
 }
@@ -62,9 +65,16 @@ fn Turn.first_candidate(self, kind: Kind) -> Size {
   }
 }
 
+// Whether a scan of this fish may just repeat an earlier one.
+fn Turn.is_double_scan(self, tag: Tag) -> Bool { @fish.has(tag) or @last_scanned == some(tag) }
+
 // Returns the turn that follows this one's last measurement.
 fn Turn.next(self, last: Kind, first_handling: Size) -> Turn {
-  Turn { first_handling, length_owed_from: if last == :weight { @first_handling } else { none } }
+  Turn {
+    first_handling,
+    length_owed_from: if last == :weight { @first_handling } else { none },
+    last_scanned: @last_scanned,
+  }
 }
 
 // If the event before `position` is a measurement, returns its kind.
@@ -129,6 +139,7 @@ pub fn pair(events: [Event]) -> Pairing {
     }
 
     invariant every tag in turn.fish { was_scanned(events, tag, position) }
+    invariant if turn.last_scanned is some(tag) { was_scanned(events, tag, position) }
     invariant if position == 0 or events[position - 1] is :tank_change(_) | :pause {
       turn.fish.size == 0 and not turn.has_damage and turn.progress == :scanned
     }
@@ -155,10 +166,11 @@ pub fn pair(events: [Event]) -> Pairing {
     match event {
       :scan(scan) => {
         // A double scan doesn't begin a turn, or it would take the weight of a fish that's missed.
-        if just_measured(events, position) is some(last) and not turn.fish.has(scan.tag) {
+        if just_measured(events, position) is some(last) and not turn.is_double_scan(scan.tag) {
           turn = turn.next(last, handlings.size)
         }
 
+        turn.last_scanned = scan.tag
         if turn.fish.add(scan.tag) {
           handlings.push(Handling { tag: scan.tag, tank, scan: position })
         }

@@ -79,6 +79,13 @@ test "a missed scan doesn't give the fish before another's numbers" {
   expect doubts("Awll") == ["missed_scan(A)"]
 }
 
+test "a damaged line doesn't let a late double scan take the next fish's weight" {
+  expect owners("Aw?lAwl") == "Aa?!A!!"
+  expect owners("Awl?wlAwlBwl") == "Aaa?!!A!!Bbb"
+  expect doubts("Aw?lAw") == ["damage(A)", "damage(A)"]
+  expect owners("Aw?lBwlAwl") == "Aa?!BbbAaa"
+}
+
 test "a length between one fish's weight and the next's may be either's" {
   expect doubts("AwBl") == ["length_was_owed(AB)"]
   expect doubts("wBl") == ["no_scan()", "length_was_owed(B)"]
