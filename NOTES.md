@@ -46,7 +46,7 @@
 - A tank's name holds until the next tank line, even on a later day. It's empty before the first,
   and after a damaged line with "tank" in it.
 - A time that's earlier than the one before is reported, and counts as a damaged line before it.
-  Times have no zone, so that includes the clocks going back.
+  That goes for a tank line's too. Times have no zone, so it includes the clocks going back.
 - Histories are sorted by tag and then by time. A record's time and line are its first scan's.
 - A gain is since the fish's last measurement of that kind. Its rate is per calendar day, rounded
   to three places, and there's none within one day.

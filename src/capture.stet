@@ -48,7 +48,10 @@ pub fn Capture.add_line(edit self, line: [u8]) {
   @line += 1
   (stamp, body) = split_time(line.trim())
   if body.is_empty() or body.starts_with("#") { return }
-  if tank_name(body) is some(name) { return @change_tank(name) }
+  if tank_name(body) is some(name) {
+    if stamp is some(at) { @advance_clock(at) }
+    return @change_tank(name)
+  }
 
   at = stamp else return @add_unreadable(body, :no_time)
   match devices.recognize(body.utf8_lossy()) {

@@ -47,6 +47,15 @@ test "a damaged tank line still ends the tank" {
   expect outline([line]) == "tank(?) damage"
 }
 
+test "a tank line's time is checked like any other" {
+  late_scan = ["2027-01-07 08:00:05 TANK 2", "2027-01-07 08:00:00 {fish}"]
+  late_tank = ["2027-01-07 08:00:05 {fish}", "2027-01-07 08:00:00 TANK 2"]
+  expect outline(late_scan) == "tank(2) damage scan"
+  expect outline(late_tank) == "scan damage tank(2)"
+  expect read_lines(each(late_scan, late_tank)).problems
+    == [Problem { line: 2, fault: :clock_went_back }]
+}
+
 test "only a silence over the limit is a pause" {
   expect outline(["2027-01-07 23:59:00 {fish}", "2027-01-08 00:01:00 250 g"]) == "scan weight"
   expect outline(["2027-01-07 23:59:00 {fish}", "2027-01-08 00:01:00.001 250 g"])
