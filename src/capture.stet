@@ -119,7 +119,19 @@ fn tank_name(body: [u8]) -> Text? {
   (keyword, rest) = first_word(body)
   if not keyword.equals_no_case_ascii("tank") { return none }
   name = try rest.utf8()
-  if name.is_empty() or name.chars.any(c => c.is_unsafe_to_print()) { none } else { name }
+  if name.is_empty() or name.chars.any(c => c.is_unsafe_to_print()) { return none }
+  if ends_with_device_line(rest) { none } else { name }
+}
+
+// A device may print before the worker has ended a tank line.
+fn ends_with_device_line(text: [u8]) -> Bool {
+  for start in reverse 0..text.size {
+    if split_time(text[start..]) is (some(_), body) {
+      return devices.recognize(body.utf8_lossy()) is not none
+    }
+  }
+
+  false
 }
 
 const blanks = ascii_set(" \t")

@@ -47,6 +47,16 @@ test "a damaged tank line still ends the tank" {
   expect outline([line]) == "tank(?) damage"
 }
 
+test "a device's line that runs on from a tank line isn't lost in the tank's name" {
+  line = "{each("TANK 2", "TANK 2 ", "TANK ")}2027-01-07 08:00:05 {each(fish, "250 g", "300 mm")}"
+  expect outline([line]) == "tank(?) damage"
+}
+
+test "a tank's name may have a time in it" {
+  name = each("2027-01-07", "2 since 2027-01-07 08:00", "2027-01-07 08:00 batch", "over 250 g")
+  expect outline(["TANK {name}"]) == "tank({name})"
+}
+
 test "a tank line's time is checked like any other" {
   late_scan = ["2027-01-07 08:00:05 TANK 2", "2027-01-07 08:00:00 {fish}"]
   late_tank = ["2027-01-07 08:00:05 {fish}", "2027-01-07 08:00:00 TANK 2"]
