@@ -105,8 +105,24 @@ pub fn pair(events: [Event]) -> Pairing {
   claim every handling in result.handlings {
     if handling.weight is some(weight) {
       every rival in 0..weight {
-        if every i in rival..weight { events[i] is :scan(_) | :damage } {
-          is_scan_of(events[rival], handling.tag)
+        if has_only_scans(events, rival, weight) { is_scan_of(events[rival], handling.tag) }
+      }
+    }
+  }
+
+  // Scanning a fish again can't get it a second weight or length, until another fish has been
+  // scanned or there has been a tank change or a pause.
+  claim every handling in result.handlings {
+    if last_scanned(events, handling.scan) == some(handling.tag) { is_unmeasured(handling) }
+  }
+
+  // If a length is the next measurement after a weight, it goes to the record with that weight or
+  // to none, whichever fish were scanned in between.
+  claim every handling in result.handlings {
+    if handling.length is some(length) {
+      every weight in 0..length {
+        if is_reading(events[weight], :weight) and has_only_scans(events, weight + 1, length) {
+          handling.weight == some(weight)
         }
       }
     }
@@ -139,7 +155,20 @@ pub fn pair(events: [Event]) -> Pairing {
     }
 
     invariant every tag in turn.fish { was_scanned(events, tag, position) }
-    invariant if turn.last_scanned is some(tag) { was_scanned(events, tag, position) }
+    invariant turn.last_scanned == last_scanned(events, position)
+    invariant if turn.last_scanned is some(tag) {
+      was_scanned(events, tag, position) and (turn.has_damage or turn.fish.has(tag))
+    }
+
+    invariant every handling in handlings {
+      if last_scanned(events, handling.scan) == some(handling.tag) { is_unmeasured(handling) }
+    }
+
+    invariant every handling in handlings { takes_no_owed_length(events, handling) }
+    invariant if turn.fish.size == 0 and not turn.has_damage and turn.progress == :scanned {
+      not follows_weight(events, position)
+    }
+
     invariant if position == 0 or events[position - 1] is :tank_change(_) | :pause {
       turn.fish.size == 0 and not turn.has_damage and turn.progress == :scanned
     }

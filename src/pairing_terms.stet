@@ -12,6 +12,35 @@ spec fn owns(handling: Handling, position: Int) -> Bool {
     or (handling.length is some(length) and length == position)
 }
 
+spec fn is_unmeasured(handling: Handling) -> Bool {
+  handling.weight is none and handling.length is none
+}
+
+// Whether each event in `start..end` is a scan, or may have been one.
+spec fn has_only_scans(events: [Event], start: Int, end: Int) -> Bool {
+  0 <= start and end <= events.size and every i in start..end { events[i] is :scan(_) | :damage }
+}
+
+// The last fish to be scanned before `end`, if there has been no tank change or pause since.
+spec fn last_scanned(events: [Event], end: Int) -> Tag? {
+  decreases end
+
+  if end <= 0 or end > events.size { return none }
+  match events[end - 1] {
+    :scan(scan) => scan.tag
+    :tank_change(_) | :pause => none
+    :measurement(_) | :damage => last_scanned(events, end - 1)
+  }
+}
+
+spec fn follows_weight(events: [Event], position: Int) -> Bool {
+  0 < position <= events.size and is_reading(events[position - 1], :weight)
+}
+
+spec fn takes_no_owed_length(events: [Event], handling: Handling) -> Bool {
+  if handling.weight is none and follows_weight(events, handling.scan) { handling.length is none }
+}
+
 // Whether no other fish can have been scanned and waiting when the event at `position` came.
 spec fn bench_was_free(events: [Event], position: Int) -> Bool {
   position == 0 or (0 < position <= events.size and events[position - 1] is not :scan(_) | :damage)
@@ -44,6 +73,8 @@ spec fn is_in_hand(events: [Event], handling: Handling, turn: Turn, position: In
     and (every tag: Tag { turn.fish.has(tag) == (tag == handling.tag) })
     and (handling.weight is none) == (turn.progress == :scanned)
     and handling.length is none
+    and last_scanned(events, handling.scan) != some(handling.tag)
+    and (if follows_weight(events, handling.scan) { turn.length_owed_from is not none })
 }
 
 // Whether the fish was scanned before `end`, with no tank change or pause since.
