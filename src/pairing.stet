@@ -1,5 +1,5 @@
 // Decides which fish each measurement belongs to. Events are named by their position in the list.
-part pairing_terms
+part pairing_terms, pairing_lemmas
 
 import ./capture { Event }
 import ./devices { Kind }
@@ -130,8 +130,21 @@ pub fn pair(events: [Event]) -> Pairing {
 
   // Scanning, weighing and measuring in the usual way leaves nothing uncertain.
   claim every entry in result.uncertain {
-    every start: Int { not is_usual(events, start, entry.measurement) }
+    every start: Int { not is_usual_step(events, start, entry.measurement) }
   }
+
+  // A fish that's handled in the usual way gets a record with both numbers, and no other record.
+  claim every start: Int, weight: Int, length: Int {
+    if is_usual(events, start, weight, length) {
+      has_one_record(result.handlings, start, weight, length)
+    }
+  } by {
+    usual_gets_one_record(events, result, start, weight, length)
+  }
+
+  // The records are in the order of their scans, and a fish has only one for as long as nothing
+  // comes but its own scans and measurements.
+  claim are_separate(events, result.handlings)
 
   var handlings = List<Handling>(), uncertain = List<Uncertain>()
   var tank: Text? = none
@@ -154,10 +167,15 @@ pub fn pair(events: [Event]) -> Pairing {
       is_in_hand(events, handlings[turn.first_handling], turn, position)
     }
 
-    invariant every tag in turn.fish { was_scanned(events, tag, position) }
+    invariant every tag in turn.fish { may_be_in_hand(events, tag, position) }
     invariant turn.last_scanned == last_scanned(events, position)
     invariant if turn.last_scanned is some(tag) {
-      was_scanned(events, tag, position) and (turn.has_damage or turn.fish.has(tag))
+      may_be_in_hand(events, tag, position) and (turn.has_damage or turn.fish.has(tag))
+    }
+
+    invariant are_separate(events, handlings)
+    invariant every handling in handlings {
+      if is_uninterrupted(events, handling, position) { turn.fish.has(handling.tag) }
     }
 
     invariant every handling in handlings {
@@ -182,14 +200,14 @@ pub fn pair(events: [Event]) -> Pairing {
       }
     }
 
-    invariant every start: Int {
-      if is_clean_weighing(events, start, position) {
+    invariant every start: Int, weight: Int {
+      if is_clean_weighing(events, start, weight, position) {
         turn.fish.size == 1 and not turn.has_damage and turn.progress == :weighed
       }
     }
 
     invariant every entry in uncertain {
-      every start: Int { not is_usual(events, start, entry.measurement) }
+      every start: Int { not is_usual_step(events, start, entry.measurement) }
     }
 
     match event {

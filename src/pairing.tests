@@ -55,6 +55,13 @@ test "a double scan makes no second record" {
   expect owners(script) == script.replace("w", "a").replace("l", "a")
 }
 
+test "a fish that comes back in the same tank gets one new record" {
+  visit = each("Awl", "AAwl", "AwAl", "AwlA")
+  expect handled("AwlBwl{visit}") == "ABA"
+  expect owners("AwlBwl{visit}") == "AaaBbb" + visit.replace("w", "a").replace("l", "a")
+  expect owners("ABwlCwlAwlBwl") == "AB!!CccAaaBbb"
+}
+
 test "a skipped weight or length leaves the other" {
   expect owners("AwBwCwl") == "AaBbCcc"
   expect owners("AlBlCwl") == "AaBbCcc"

@@ -77,35 +77,84 @@ spec fn is_in_hand(events: [Event], handling: Handling, turn: Turn, position: In
     and (if follows_weight(events, handling.scan) { turn.length_owed_from is not none })
 }
 
-// Whether the fish was scanned before `end`, with no tank change or pause since.
-spec fn was_scanned(events: [Event], tag: Tag, end: Int) -> Bool {
-  decreases end
+// Whether a scan of this fish at `position` might be a late double scan. That's so from its last
+// scan until a tank change, a pause, or another fish's first scan straight after a measurement.
+spec fn may_be_in_hand(events: [Event], tag: Tag, position: Int) -> Bool {
+  decreases position
 
-  if end <= 0 or end > events.size or events[end - 1] is :tank_change(_) | :pause { return false }
-  is_scan_of(events[end - 1], tag) or was_scanned(events, tag, end - 1)
+  if position <= 0 or position > events.size { return false }
+  before = position - 1
+  match events[before] {
+    :tank_change(_) | :pause => false
+    :measurement(_) | :damage => may_be_in_hand(events, tag, before)
+    :scan(scan) => {
+      is_next_fish = before > 0
+        and events[before - 1] is :measurement(_)
+        and not may_be_in_hand(events, scan.tag, before)
+      scan.tag == tag or (not is_next_fish and may_be_in_hand(events, tag, before))
+    }
+  }
 }
 
-// Whether `start..end` is one or more scans of a new fish, while no other was waiting.
+// Whether `start..end` is one or more scans of a fish that has just come to the bench, or come back
+// to it, while no other was waiting.
 spec fn is_clean_scan(events: [Event], start: Int, end: Int) -> Bool {
   0 <= start < end <= events.size
     and bench_was_free(events, start)
     and events[start] is :scan(scan)
-    and not was_scanned(events, scan.tag, start)
+    and not may_be_in_hand(events, scan.tag, start)
     and every i in start..end { is_scan_of(events[i], scan.tag) }
 }
 
-spec fn is_clean_weighing(events: [Event], start: Int, end: Int) -> Bool {
-  is_clean_scan(events, start, end - 1)
-    and end <= events.size
-    and is_reading(events[end - 1], :weight)
+// Whether `start..end` is a clean scan, a weight at `weight`, and any more scans of that fish.
+spec fn is_clean_weighing(events: [Event], start: Int, weight: Int, end: Int) -> Bool {
+  is_clean_scan(events, start, weight)
+    and weight < end <= events.size
+    and is_reading(events[weight], :weight)
+    and events[start] is :scan(scan)
+    and every i in weight + 1..end { is_scan_of(events[i], scan.tag) }
+}
+
+// Whether a fish is scanned at `start`, weighed at `weight` and measured at `length`, with nothing
+// in between but more of its own scans.
+spec fn is_usual(events: [Event], start: Int, weight: Int, length: Int) -> Bool {
+  is_clean_weighing(events, start, weight, length)
+    and length < events.size
+    and is_reading(events[length], :length)
 }
 
 // Whether the event at `position` is the weight or the length of a usual handling from `start`.
-spec fn is_usual(events: [Event], start: Int, position: Int) -> Bool {
-  is_clean_weighing(events, start, position + 1)
-    or (is_clean_weighing(events, start, position)
-      and position < events.size
-      and is_reading(events[position], :length))
+spec fn is_usual_step(events: [Event], start: Int, position: Int) -> Bool {
+  is_clean_weighing(events, start, position, position + 1)
+    or any weight: Int { is_usual(events, start, weight, position) }
+}
+
+// Whether just one record begins in `start..=length`, and it has that scan, weight and length.
+spec fn has_one_record(handlings: [Handling], start: Int, weight: Int, length: Int) -> Bool {
+  any i, handling in handlings {
+    handling.scan == start
+      and handling.weight is some(weighed)
+      and weighed == weight
+      and handling.length is some(measured)
+      and measured == length
+      and every j, other in handlings { j == i or not (start <= other.scan <= length) }
+  }
+}
+
+// Whether nothing has come from a handling's scan up to `end` but that fish's scans, and
+// measurements.
+spec fn is_uninterrupted(events: [Event], handling: Handling, end: Int) -> Bool {
+  end <= events.size and every i in handling.scan..end {
+    is_scan_of(events[i], handling.tag) or events[i] is :measurement(_)
+  }
+}
+
+spec fn are_separate(events: [Event], handlings: [Handling]) -> Bool {
+  every j, later in handlings {
+    every i in 0..j {
+      handlings[i].scan < later.scan and not is_uninterrupted(events, handlings[i], later.scan + 1)
+    }
+  }
 }
 
 // How many times the event at `position` is given to a fish or listed as uncertain.
