@@ -146,6 +146,10 @@ pub fn pair(events: [Event]) -> Pairing {
   // comes but its own scans and measurements.
   claim are_separate(events, result.handlings)
 
+  // A record has the tank of its scan, and an uncertain measurement has its own.
+  claim every handling in result.handlings { handling.tank == tank_at(events, handling.scan) }
+  claim every entry in result.uncertain { is_listed_truly(events, entry) }
+
   var handlings = List<Handling>(), uncertain = List<Uncertain>()
   var tank: Text? = none
   var turn = Turn { first_handling: 0 }
@@ -173,6 +177,9 @@ pub fn pair(events: [Event]) -> Pairing {
       may_be_in_hand(events, tag, position) and (turn.has_damage or turn.fish.has(tag))
     }
 
+    invariant tank == tank_at(events, position)
+    invariant every handling in handlings { handling.tank == tank_at(events, handling.scan) }
+    invariant every entry in uncertain { is_listed_truly(events, entry) }
     invariant are_separate(events, handlings)
     invariant every handling in handlings {
       if is_uninterrupted(events, handling, position) { turn.fish.has(handling.tag) }

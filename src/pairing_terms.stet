@@ -33,6 +33,20 @@ spec fn last_scanned(events: [Event], end: Int) -> Tag? {
   }
 }
 
+// The name that the last tank change before `end` gave.
+spec fn tank_at(events: [Event], end: Int) -> Text? {
+  decreases end
+
+  if end <= 0 or end > events.size { return none }
+  if events[end - 1] is :tank_change(name) { name } else { tank_at(events, end - 1) }
+}
+
+spec fn is_listed_truly(events: [Event], entry: Uncertain) -> Bool {
+  entry.measurement < events.size
+    and events[entry.measurement] is :measurement(_)
+    and entry.tank == tank_at(events, entry.measurement)
+}
+
 spec fn follows_weight(events: [Event], position: Int) -> Bool {
   0 < position <= events.size and is_reading(events[position - 1], :weight)
 }
