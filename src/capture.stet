@@ -1,6 +1,8 @@
 // Turns the lines of a capture file into the events that happened at the bench.
+part capture_terms
+
 import time
-import ./devices { Amount, Kind }
+import ./devices { Amount, Kind, Message }
 import ./tags { Tag }
 
 // Times are the capture's wall clock, which has no zone, and are kept as if it were UTC.
@@ -37,7 +39,7 @@ pub type Capture {
   max_pause: Duration,
   pub readonly events: List<Event> = [],
   pub readonly problems: List<Problem> = [],
-  line: Int = 0,
+  pub readonly line: Int = 0,
   last_activity: Moment? = none,
   has_untimed_damage: Bool = false,  // since the last activity or tank change
 }
@@ -45,6 +47,19 @@ pub type Capture {
 pub fn Capture.new(max_pause: Duration) -> Capture { Capture { max_pause } }
 
 pub fn Capture.add_line(edit self, line: [u8]) {
+  // Lines are numbered in turn, and what came before is left as it was.
+  claim @line == old @line + 1 and (old @events).is_prefix_of(@events)
+  spec first = (old @events).size
+  claim every event in @events[first..] {
+    if line_of(event) is some(number) { number == @line }
+  }
+
+  // However it's damaged, a line that still has the word "tank" is a tank change.
+  claim if says_tank(line) {
+    (any event in @events[first..] { event is :tank_change(_) })
+      and every event in @events[first..] { line_of(event) is none }
+  }
+
   @line += 1
   (stamp, body) = split_time(line.trim())
   if body.is_empty() or body.starts_with("#") { return }
@@ -54,7 +69,7 @@ pub fn Capture.add_line(edit self, line: [u8]) {
   }
 
   at = stamp else return @add_unreadable(body, :no_time)
-  match devices.recognize(body.utf8_lossy()) {
+  match device_message(body) {
     some(:tag(tag)) => {
       @advance_clock(at)
       @events.push(:scan(Scan { line: @line, at, tag }))
@@ -107,12 +122,22 @@ fn Capture.advance_clock(edit self, now: Moment) {
 
 // Returns the time that a line begins with, if it has one, and the rest of the line.
 fn split_time(line: [u8]) -> (Moment?, [u8]) {
+  claim if says_tank(line) { says_tank(result.1) }
+
   if line.size > 10 and line[10] is ' ' | 'T' and time.Date.parse(line[..10]) is some(date) {
     (clock, rest) = first_word(line[11..])
     if time.TimeOfDay.parse(clock) is some(time_of_day) { return (date.at(time_of_day), rest) }
   }
 
   (none, line)
+}
+
+fn device_message(body: [u8]) -> Message? {
+  claim if result is not none {
+    every at in 0..body.size { not has_tank_at(body, at) }
+  }
+
+  devices.recognize(try body.utf8())
 }
 
 fn tank_name(body: [u8]) -> Text? {
@@ -126,9 +151,7 @@ fn tank_name(body: [u8]) -> Text? {
 // A device may print before the worker has ended a tank line.
 fn ends_with_device_line(text: [u8]) -> Bool {
   for start in reverse 0..text.size {
-    if split_time(text[start..]) is (some(_), body) {
-      return devices.recognize(body.utf8_lossy()) is not none
-    }
+    if split_time(text[start..]) is (some(_), body) { return device_message(body) is not none }
   }
 
   false

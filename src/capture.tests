@@ -47,6 +47,20 @@ test "a damaged tank line still ends the tank" {
   expect outline([line]) == "tank(?) damage"
 }
 
+test "a tank line with any one byte changed is a tank change or damage, unless it's a comment" {
+  (stamp, tank_line) = (each("", "2027-01-07 08:00:00 "), "TANK 4")
+  for index in 0..stamp.size + tank_line.size {
+    for byte in 0..256 {
+      var line = concat([stamp, tank_line]), capture = Capture(2m)
+      line[index] = u8(byte)
+      capture.add_line(line)
+      is_comment = byte == '#' and (index == 0 or index == stamp.size)
+      expect capture.events.is_empty() == is_comment
+      expect capture.events.all(event => event is :tank_change(_) | :damage)
+    }
+  }
+}
+
 test "a device's line that runs on from a tank line isn't lost in the tank's name" {
   line = "{each("TANK 2", "TANK 2 ", "TANK ")}2027-01-07 08:00:05 {each(fish, "250 g", "300 mm")}"
   expect outline([line]) == "tank(?) damage"

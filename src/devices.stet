@@ -22,8 +22,16 @@ table Unit | kind: Kind | exponent: Int {
   cm       | :length    | 1
 }
 
+// Whether the text doesn't have this letter in either case.
+pub spec fn lacks(text: [u8], letter: u8) -> Bool {
+  every c in text { c.lower_ascii() != letter }
+}
+
 // Returns none if no device prints such a line.
 pub fn recognize(text: Str) -> Message? {
+  // A tank line is never taken for a device's: a tag has no T, and a reading has no A.
+  claim if result is not none { lacks(text, 't') or lacks(text, 'a') }
+
   if tags.parse(text) is some(tag) { return :tag(tag) }
   if text.strip_prefix("ST,") is some(rest) { return scale_report(rest) }
   if text.strip_prefix("US,") is some(rest) { return scale_report(rest).map(_ => Message.idle) }
@@ -32,12 +40,16 @@ pub fn recognize(text: Str) -> Message? {
 
 // Reads what follows a scale's status, which may say that the weight is gross or net.
 fn scale_report(text: Str) -> Message? {
+  claim if result is not none { lacks(text, 'a') }
+
   message = try reading(text.strip_prefix("GS,") else text.strip_prefix("NT,") else text)
   if message is :reading(:length, _) { none } else { message }
 }
 
 // Reads a number and its unit. Scales pad the number, so there may be spaces after its sign.
 fn reading(text: Str) -> Message? {
+  claim if result is not none { lacks(text, 'a') }
+
   lower = text.lower_ascii()
   unit = try Unit.all.first_where(each => lower.ends_with(each.name))
   signed = lower.trim_suffix(unit.name).trim()

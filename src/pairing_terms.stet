@@ -7,7 +7,7 @@ spec fn is_reading(event: Event, kind: Kind) -> Bool {
   event is :measurement(measurement) and measurement.kind == kind
 }
 
-spec fn owns(handling: Handling, position: Int) -> Bool {
+pub spec fn owns(handling: Handling, position: Int) -> Bool {
   (handling.weight is some(weight) and weight == position)
     or (handling.length is some(length) and length == position)
 }

@@ -1,0 +1,25 @@
+// The terms that the claims about a capture are written in. None of this runs.
+part of capture
+
+spec fn has_tank_at(text: [u8], at: Int) -> Bool {
+  0 <= at <= text.size - 4
+    and text[at] is 't' | 'T'
+    and text[at + 1] is 'a' | 'A'
+    and text[at + 2] is 'n' | 'N'
+    and text[at + 3] is 'k' | 'K'
+}
+
+// Whether the word is anywhere in the text, with no # before it that could begin a comment.
+pub spec fn says_tank(text: [u8]) -> Bool {
+  any at in 0..text.size {
+    has_tank_at(text, at) and every i in 0..at { text[i] != '#' }
+  }
+}
+
+pub spec fn line_of(event: Event) -> Int? {
+  match event {
+    :scan(scan) => scan.line
+    :measurement(measurement) => measurement.line
+    :tank_change(_) | :pause | :damage => none
+  }
+}
