@@ -50,8 +50,21 @@ pub fn Capture.add_line(edit self, line: [u8]) {
   // Lines are numbered in turn, and what came before is left as it was.
   claim @line == old @line + 1 and (old @events).is_prefix_of(@events)
   spec first = (old @events).size
-  claim every event in @events[first..] {
-    if line_of(event) is some(number) { number == @line }
+
+  // A line that reads as a scan or a measurement becomes that event, once, and no other line does.
+  claim if event_of(line, @line) is some(event) { @events.size > first and @events.last() == event }
+  claim every i in first..@events.size {
+    if line_of(@events[i]) is not none {
+      i == @events.size - 1 and event_of(line, @line) == some(@events[i])
+    }
+  }
+
+  // Any other line that isn't skipped is a tank change, or else is damage and is reported.
+  claim (old @problems).is_prefix_of(@problems)
+  claim if event_of(line, @line) is none and not is_skipped(line) {
+    @events.size > first
+      and (@events.last() is some(:tank_change(some(_)))
+        or (@events.last() is some(:damage) and @problems.last()?.line == some(@line)))
   }
 
   // However it's damaged, a line that still has the word "tank" is a tank change.

@@ -23,3 +23,19 @@ pub spec fn line_of(event: Event) -> Int? {
     :tank_change(_) | :pause | :damage => none
   }
 }
+
+// The scan or the measurement that a line reads as. The claims leave the reading itself to tests.
+pub fn event_of(line: [u8], number: Int) -> Event? {
+  (some(at), body) = split_time(line.trim()) else return none
+  match try device_message(body) {
+    :tag(tag) => :scan(Scan { line: number, at, tag })
+    :reading(kind, amount) => :measurement(Measurement { line: number, at, kind, amount })
+    :idle => none
+  }
+}
+
+// Whether a line is empty, a comment, or from an unsettled or empty device.
+pub fn is_skipped(line: [u8]) -> Bool {
+  (stamp, body) = split_time(line.trim())
+  body.is_empty() or body[0] == '#' or (stamp is not none and device_message(body) is some(:idle))
+}
