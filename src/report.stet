@@ -12,8 +12,11 @@ import ./tags { Spelling }
 const max_named_candidates = 4
 
 pub type Report { events: [Event], pairing: Pairing, spelling: Spelling }
+  claim @pairing == pairing.pair(@events)
 
 pub fn Report.new(events: [Event], spelling: Spelling) -> Report {
+  claim result.events == events and result.spelling == spelling
+
   Report { events, pairing: pairing.pair(events), spelling }
 }
 
@@ -51,10 +54,26 @@ const uncertain_columns: List<(Str, Content)> = [
 ]
 
 fn Report.history_sheet(self) -> Sheet {
+  // Each handling has one row, with its own fish's tag and its own weight and length.
+  claim result.columns == history_columns and result.rows.size == @pairing.handlings.size
+  claim every i, handling in growth.by_fish_and_time(@events, @pairing.handlings) {
+    @shows(result.rows[i], growth.handling_facts(@events, handling))
+  }
+
   var rows = List<List<Text>>()
-  for history in growth.histories(@events, @pairing.handlings) {
+  histories = growth.histories(@events, @pairing.handlings)
+  for done, history in histories {
+    invariant rows.size == growth.all_facts(histories[..done]).size
+    invariant every i, facts in growth.all_facts(histories[..done]) { @shows(rows[i], facts) }
+
     tag = history.tag.spell(@spelling)
-    for record in history.records {
+    spec before = rows
+    for count, record in history.records {
+      invariant rows.size == before.size + count and before.is_prefix_of(rows)
+      invariant every i in 0..count {
+        @shows(rows[before.size + i], growth.record_facts(history.tag, history.records[i]))
+      }
+
       var row: List<Text> = [tag, clock(record.scan.at), "{record.scan.line}", record.tank else ""]
       row += point_cells(record.weight)
       row += point_cells(record.length)
@@ -65,11 +84,33 @@ fn Report.history_sheet(self) -> Sheet {
   Sheet { columns: history_columns, rows }
 }
 
+// Whether the row has these facts in its columns Tag, Line, Tank, Weight g and Length mm.
+spec fn Report.shows(self, row: [Text], facts: growth.Facts) -> Bool {
+  row.size == 10
+    and row[0] == facts.tag.spell(@spelling)
+    and facts.scan is some(scan)
+    and row[2] == "{scan.line}"
+    and row[3] == (facts.tank else "")
+    and row[4] == number(facts.weight)
+    and row[7] == number(facts.length)
+}
+
 fn point_cells(point: Point?) -> List<Text> {
   [number(point?.amount), number(point?.gain?.amount), number(point?.gain?.per_day)]
 }
 
 fn Report.uncertain_sheet(self) -> Sheet {
+  // Each uncertain measurement has one row, with its own line, amount and unit.
+  claim result.columns == uncertain_columns and result.rows.size == @pairing.uncertain.size
+  claim every i, entry in @pairing.uncertain {
+    @events[entry.measurement] is :measurement(measurement)
+      and result.rows[i].size == 7
+      and result.rows[i][1] == "{measurement.line}"
+      and result.rows[i][2] == (entry.tank else "")
+      and result.rows[i][3] == number(measurement.amount)
+      and result.rows[i][4] == measurement.kind.unit
+  }
+
   Sheet { columns: uncertain_columns, rows: @pairing.uncertain.map(entry => @uncertain_row(entry)) }
 }
 
@@ -101,6 +142,13 @@ fn Report.candidates(self, entry: Uncertain) -> Text {
 }
 
 fn number(amount: Amount?) -> Text {
+  // This is only tested, since std claims nothing of `without_trailing_zeros`.
+  tested claim if amount is some(known) {
+    Amount.read(result) == some(known)
+  } else {
+    result.is_empty()
+  }
+
   if amount is some(known) { known.text().without_trailing_zeros() } else { "" }
 }
 
