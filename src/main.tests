@@ -1,5 +1,8 @@
 // These tests run the real main on a simulated machine.
+import csv
+import unicode
 import server/scenarios { CommandResult, run_command, start_command }
+import ./model { Model, Steps }
 
 const sample: [u8] = embed "../examples/capture.txt"
 const sample_report: [u8] = embed "../examples/report.txt"
@@ -73,6 +76,43 @@ test "each list as CSV" with scenarios {
         ),
         "2027-02-06 09:03:30,20,Raceway 3,279,mm,no fish was scanned,",
       ]),
+    }
+  })
+}
+
+// Returns the cells of the CSV that the command prints, with the headings first.
+fn printed_rows(section: Str, input: Str) -> List<List<Text>> {
+  rows = csv.rows(run_command("--csv {section}", input: input).stdout, ',')
+  rows.map(row => row.map(cell => csv.unescape_formula(cell)))
+}
+
+// Lays out the rows with the columns in `numbers` aligned to the right.
+fn aligned(rows: [List<Text>], numbers: [Int]) -> Text {
+  if rows.size == 1 { return "(none)\n" }
+  sides =
+    List.filled_by(rows[0].size, i => if numbers.has(i) { unicode.Align.right } else { :left })
+  unicode.format_table(rows, sides)
+}
+
+test "every measurement is printed once, where a plain model puts it" (steps: Steps)
+    with scenarios {
+  with_tool(() => {
+    expected = Model(steps)
+    histories = printed_rows("histories", expected.file)
+    uncertain = printed_rows("uncertain", expected.file)
+    expect histories[1..] == expected.history_rows()
+    expect uncertain[1..].map(row => copy row[..5]) == expected.uncertain_rows
+
+    fish = Set.of(histories[1..].map(row => row[0])).size
+    handlings = (histories.size - 1).with_noun("handling", "handlings")
+    problems = expected.damaged_lines.map(
+      line => "trout: line {line}: expected a tag, a weight, a length or TANK and a name\n"
+    )
+    expect run_command("", input: expected.file) == CommandResult {
+      exit_code: if problems.is_empty() { 0 } else { 1 },
+      stdout: "Growth histories: {fish} fish, {handlings}\n{aligned(histories, [2, 4, 5, 6, 7, 8, 9])}"
+        + "\nUncertain measurements: {uncertain.size - 1}\n{aligned(uncertain, [1, 3])}",
+      stderr: problems.join(""),
     }
   })
 }
