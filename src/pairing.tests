@@ -141,3 +141,19 @@ test "with one slip for each fish, no fish gets another's measurement" {
 
   for at, mark in owners(script).bytes { expect mark == truth[at] or mark == '!' }
 }
+
+test "with one slip for each fish, an uncertain measurement names its own, if that was scanned" {
+  var script = "", truth = ""
+  for fish in ["A", "B", "C"] {
+    steps = each(Slip.all).steps.replace("F", fish)
+    script += steps
+    truth += fish.repeat(steps.size)
+  }
+
+  pairing = pair(events_of(script))
+  for entry in pairing.uncertain {
+    candidates = pairing.handlings[entry.candidates_from..entry.candidates_to].map(letter_of)
+    owner = truth[entry.measurement]
+    expect candidates.has(owner) == script.has(owner)
+  }
+}
