@@ -22,26 +22,6 @@ proof fn usual_gets_one_record(
   claim if is_usual(events, start, weight, length) {
     has_one_record(pairing.handlings, start, weight, length)
   }
-
-  if is_usual(events, start, weight, length) {
-    prove is_usual_step(events, start, weight) and is_usual_step(events, start, length)
-    prove pairing.uncertain.count(entry => entry.measurement == weight) == 0
-    prove pairing.uncertain.count(entry => entry.measurement == length) == 0
-    prove any handling in pairing.handlings { owns(handling, weight) }
-    prove any handling in pairing.handlings { owns(handling, length) }
-    prove every handling in pairing.handlings {
-      if owns(handling, weight) { handling.scan == start }
-    }
-
-    prove every handling in pairing.handlings {
-      if handling.scan == start { is_uninterrupted(events, handling, length + 1) }
-    }
-
-    prove every handling in pairing.handlings { not (start < handling.scan <= length) }
-    prove every handling in pairing.handlings {
-      if owns(handling, length) { handling.scan == start }
-    }
-  }
 }
 
 // After a usual handling, any other fish's is usual too, even if it was at the bench before.

@@ -62,6 +62,9 @@ fn Report.history_sheet(self) -> Sheet {
 
   var rows = List<List<Text>>()
   histories = growth.histories(@events, @pairing.handlings)
+
+  // The proof is much slower without this.
+  prove growth.all_facts(histories).size == @pairing.handlings.size
   for done, history in histories {
     invariant rows.size == growth.all_facts(histories[..done]).size
     invariant every i, facts in growth.all_facts(histories[..done]) { @shows(rows[i], facts) }

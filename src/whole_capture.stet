@@ -71,10 +71,6 @@ pub fn events_of(lines: [List<u8>], max_pause: Duration) -> List<Event> {
     }
 
     invariant every index in 0..done {
-      if event_of(lines[index], index + 1) is some(event) { input.events.has(event) }
-    }
-
-    invariant every index in 0..done {
       if event_of(lines[index], index + 1) is none and not is_skipped(lines[index]) {
         is_interrupted_at(input.events, index + 1)
       }
