@@ -13,7 +13,9 @@
 - **Is a fish often scanned again as it's released?** We can't tell that from a fish that's about
   to be weighed again. So after scan A, weight, length, scan A, the next weight is left unassigned,
   even if B is scanned first. If an antenna reads every fish on its way out, nearly everything
-  will be uncertain, and this rule should be relaxed.
+  will be uncertain, and this rule should be relaxed. For the same reason, a fish that really does
+  come back is doubted until another has had a turn. A fish whose scan was missed or garbled doesn't
+  count, and nor does one that was mixed up with it.
 - **Should a weight be checked against the fish's history?** It isn't. If one fish is scanned but
   not weighed, and the next is weighed but not scanned, the lines look like one good handling, and
   only a pause between them gives it away.
@@ -27,7 +29,7 @@
 4. A weight that could belong to either of two fish is left unassigned.
 5. No measurement is lost: it's in a fish's history, or on the uncertain list.
 6. A fish that's scanned, weighed and measured in the usual way gets one record with both numbers,
-   even if it was scanned twice before it was weighed.
+   even if it was scanned twice before it was weighed, or comes back to the bench after another.
 
 ## Other rules
 

@@ -48,21 +48,49 @@ The report gives line numbers. To settle a doubt, edit a copy of the capture and
 
 ## What's proved, and what's tested
 
-Proved for every text: a tag's decimal and hexadecimal spellings both read as that tag, and nothing
-else does.
+**Tags.** Proved for every text: a tag's decimal and hexadecimal spellings both read as that tag,
+and nothing else does. That a printed tag reads back as itself is only tested.
 
-Proved for every sequence of scans, measurements, tank changes, pauses and damaged lines:
+**Lines.** Proved for every list of lines:
+
+- A line that reads as a scan or a measurement reaches the pairing once, in order, and no other
+  scan or measurement does. Any other line is skipped, changes the tank or is listed as damaged.
+- Nothing is paired across a line that has "tank" in it, in upper or lower case and with no `#`
+  before it, however damaged the rest is.
+- Nothing is paired across a line that couldn't be read, such as `TNAK 4`.
+
+What a line reads as (its time, number and unit, or a tank's name) and which lines are skipped are
+only tested. So are finding pauses and times that go back, and not finding them where there are
+none. A tank line that's damaged into a comment or an empty line can't be noticed.
+
+**Pairing.** Proved for every sequence of scans, measurements, tank changes, pauses and damage:
 
 - Each measurement goes to exactly one record, or else once on the uncertain list.
 - Nothing is paired across a tank change, a pause, a damaged line or another fish's scan.
 - A fish gets a weight only if no other was scanned, and no line was damaged, since the last
   measurement, tank change or pause.
-- A fish that's scanned, weighed and measured in that order gets both numbers, if it's new since
-  the last tank change or pause, and no other scan or damaged line came just before its own.
+- A fish gets no second weight or length, even if it's scanned again, until another fish has been
+  scanned or there's a tank change or a pause.
+- A length that's the next measurement after a weight goes to that weight's record or to none,
+  unless a tank change or a pause came between.
+- A fish that's scanned, weighed and measured in that order gets exactly one record, with both
+  numbers, however often it's scanned along the way. No other fish's scan or damaged line may come
+  just before its own. That includes a fish that comes back in the same tank, once another has
+  been handled in this way, or there's been a pause.
+- A fish gets no second record while only its own scans and measurements come.
+- Each record and each uncertain measurement has the name from the last tank change.
 
-Only tested: turning lines into that sequence (times, units, tank lines and pauses), that a double
-scan makes no second record, that a length is doubted when the fish before still lacks one, each
-record's tank, the candidates, the gains, and all that's printed, including tags. Another test
-tries every way for four fish to have one slip each, and finds none with another's measurement.
+Only tested: that a fish which isn't weighed still gets its length, that one with no measurement
+still has a record, and each uncertain measurement's reason and candidates. Another test tries
+every way for four fish to have one slip each, and finds none with another's measurement.
+
+**The report.** Proved: each record is one row, with its own fish's tag, line, tank, weight and
+length, and each fish has one history. Each uncertain measurement is one row, with its own line,
+tank, amount and unit.
+
+The proofs stop at those rows. Only tested: splitting the file into lines, writing a number in
+digits, the times and their order, the gains, and printing the rows as a table or as CSV. One test
+runs the command on generated captures, and compares both lists with a plain model's. The proofs
+cover the runs that finish, and don't rule out a crash.
 
 The whole capture is held in memory. 750,000 lines take about half a second and 250 MB.
