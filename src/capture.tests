@@ -66,6 +66,14 @@ test "a device's line that runs on from a tank line isn't lost in the tank's nam
   expect outline([line]) == "tank(?) damage"
 }
 
+test "a scan that runs on from a comment isn't lost in it" {
+  expect outline(["# torn fin2027-01-07 08:00:05 {fish}"]) == "damage"
+}
+
+test "a tank line isn't lost in a comment that ends with a lone carriage return" {
+  expect outline(["# done\rTANK 2"]) == "tank(?) damage"
+}
+
 test "a tank's name may have a time in it" {
   name = each("2027-01-07", "2 since 2027-01-07 08:00", "2027-01-07 08:00 batch", "over 250 g")
   expect outline(["TANK {name}"]) == "tank({name})"
