@@ -47,8 +47,9 @@
   redo a fish.
 - A tank's name holds until the next tank line, even on a later day. It's empty before the first,
   and after a damaged line with "tank" in it.
-- A tank line that ends with a device's whole line, time and all, is two lines run together. It's
-  a damaged line.
+- A line that ends with a device's or a tank's whole line, time and all, is two lines run together.
+  So is one with a carriage return inside it. It's a damaged line, even if it began as a tank line
+  or a comment, unless only `#` comes before the second line.
 - A time that's earlier than the one before is reported, and counts as a damaged line before it.
   That goes for a tank line's too. Times have no zone, so it includes the clocks going back.
 - Histories are sorted by tag and then by time. A record's time and line are its first scan's.

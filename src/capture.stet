@@ -30,6 +30,7 @@ pub fn Event.as_measurement(self) -> Measurement {
 pub table Fault   | message: Str {
   no_time         | "expected a time, such as 2027-01-07 08:14:03"
   unrecognized    | "expected a tag, a weight, a length or TANK and a name"
+  run_together    | "two lines have run together"
   clock_went_back | "its time is earlier than the one before"
 }
 
@@ -75,7 +76,7 @@ pub fn Capture.add_line(edit self, line: [u8]) {
 
   @line += 1
   (stamp, body) = split_time(line.trim())
-  if body.is_empty() or body.starts_with("#") { return }
+  if body.is_empty() or is_comment(body) { return }
   if tank_name(body) is some(name) {
     if stamp is some(at) { @advance_clock(at) }
     return @change_tank(name)
@@ -108,8 +109,11 @@ fn Capture.change_tank(edit self, name: Text?) {
 fn Capture.add_unreadable(edit self, body: [u8], fault: Fault) {
   // If this was a tank line, the fish after it mustn't be recorded in the tank before.
   if body.lower_ascii().contains("tank") { @change_tank(none) }
-  @add_damage(fault)
-  @has_untimed_damage = fault == :no_time
+  is_run_together = run_on_start(body) is not none
+  @add_damage(if is_run_together { :run_together } else { fault })
+
+  // A line's time says nothing of when a second line ran on from it.
+  @has_untimed_damage = fault == :no_time or is_run_together
 }
 
 fn Capture.add_damage(edit self, fault: Fault) {
@@ -155,20 +159,36 @@ fn device_message(body: [u8]) -> Message? {
 
 fn tank_name(body: [u8]) -> Text? {
   (keyword, rest) = first_word(body)
-  if not keyword.equals_no_case_ascii("tank") { return none }
+  if not is_tank_keyword(keyword) { return none }
   name = try rest.utf8()
   if name.is_empty() or name.chars.any(c => c.is_unsafe_to_print()) { return none }
-  if ends_with_device_line(rest) { none } else { name }
+  if run_on_start(rest) is none { name } else { none }
 }
 
-// A device may print before the worker has ended a tank line.
-fn ends_with_device_line(text: [u8]) -> Bool {
+const comment_marks = ascii_set("# \t")
+
+// A line that directly follows the # was put there on purpose, to leave it out.
+fn is_comment(body: [u8]) -> Bool {
+  if not body.starts_with("#") { return false }
+  start = run_on_start(body) else return true
+  body[..start].all(c => comment_marks.has(c))
+}
+
+// Returns where another line begins, if the text ends with one. A device may print before a worker
+// has ended a line, and a file that's joined to the next may have no final newline.
+fn run_on_start(text: [u8]) -> Size? {
+  if text.find_last('\r') is some(at) { return at + 1 }
   for start in reverse 0..text.size {
-    if split_time(text[start..]) is (some(_), body) { return device_message(body) is not none }
+    if split_time(text[start..]) is (some(_), body) {
+      if device_message(body) is not none or is_tank_keyword(first_word(body).0) { return start }
+      return none
+    }
   }
 
-  false
+  none
 }
+
+fn is_tank_keyword(word: [u8]) -> Bool { word.equals_no_case_ascii("tank") }
 
 const blanks = ascii_set(" \t")
 

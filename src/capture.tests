@@ -74,6 +74,12 @@ test "a tank line isn't lost in a comment that ends with a lone carriage return"
   expect outline(["# done\rTANK 2"]) == "tank(?) damage"
 }
 
+test "a # leaves out the line that follows it, and a comment may mention anything" {
+  line = "2027-01-07 08:00:05 {each(fish, "250 g", "TANK 2")}"
+  expect outline([each("#", "# ", "## ", "# #\t") + line]) == ""
+  expect outline(["# {each("TANK 2 is next", "was 250 g", "fed 2027-01-07 08:00 by Jo")}"]) == ""
+}
+
 test "a tank's name may have a time in it" {
   name = each("2027-01-07", "2 since 2027-01-07 08:00", "2027-01-07 08:00 batch", "over 250 g")
   expect outline(["TANK {name}"]) == "tank({name})"
@@ -117,12 +123,14 @@ test "each problem is reported with its line" {
     "2027-02-30 08:00:06 250 g",
     "2027-01-07 08:00:04 250 g",
     "2027-01-07 08:00:04 312 mm",
+    "# torn fin2027-01-07 08:00:09 250 g",
   ]
-  expect outline(lines) == "damage damage damage weight length"
+  expect outline(lines) == "damage damage damage weight length damage"
   expect read_lines(lines).problems == [
     Problem { line: 1, fault: :unrecognized },
     Problem { line: 2, fault: :no_time },
     Problem { line: 3, fault: :clock_went_back },
+    Problem { line: 5, fault: :run_together },
   ]
 }
 

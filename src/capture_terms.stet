@@ -37,5 +37,5 @@ pub fn event_of(line: [u8], number: Int) -> Event? {
 // Whether a line is empty, a comment, or from an unsettled or empty device.
 pub fn is_skipped(line: [u8]) -> Bool {
   (stamp, body) = split_time(line.trim())
-  body.is_empty() or body[0] == '#' or (stamp is not none and device_message(body) is some(:idle))
+  body.is_empty() or is_comment(body) or (stamp is not none and device_message(body) is some(:idle))
 }
