@@ -93,6 +93,13 @@ test "a damaged line doesn't let a late double scan take the next fish's weight"
   expect owners("Aw?lBwlAwl") == "Aa?!BbbAaa"
 }
 
+test "a damaged line doesn't let a fish that was mixed up with another begin again" {
+  expect owners("ABw?lAwl") == "AB!?!A!!"
+  expect owners("AwlABw?lAwl") == "AaaAB!?!A!!"
+  expect owners("ABw?lCwlAwl") == "AB!?!CccAaa"
+  expect owners("Awl?BwlAwl") == "Aaa?B!!Aaa"
+}
+
 test "a length between one fish's weight and the next's may be either's" {
   expect doubts("AwBl") == ["length_was_owed(AB)"]
   expect doubts("wBl") == ["no_scan()", "length_was_owed(B)"]
