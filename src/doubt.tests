@@ -1,6 +1,8 @@
 // Harm to a capture may cost a fish its measurements, but it mustn't go unseen or settle a doubt.
 import ./capture { Capture }
+import ./devices { Amount }
 import ./pairing
+import ./tags { Tag }
 
 const fish_a = "985.000000000001"
 const fish_b = "985.000000000002"
@@ -9,6 +11,51 @@ fn read_lines(lines: [Text]) -> Capture {
   var input = Capture(2m)
   for line in lines { input.add_line(line) }
   input
+}
+
+// Every script of seven steps. A and B are scans of two fish, w is a weight and l a length.
+fn all_scripts() -> List<List<u8>> {
+  List.filled_by(1 << 14, n => List.filled_by(7, i => "ABwl"[(n >> (2 * i)) & 3]))
+}
+
+// Writes a line for each step, a second apart. Each measurement has an amount of its own.
+fn lines_of(script: [u8]) -> List<Text> {
+  List.filled_by(
+    script.size,
+    i => "2027-01-07 08:00:0{i + 1} " + match script[i] {
+      'A' => fish_a
+      'B' => fish_b
+      'w' => "{i + 1} g"
+      else => "{i + 1} mm"
+    },
+  )
+}
+
+// Returns each amount that's given to a fish, with that fish.
+fn assigned(lines: [Text]) -> List<(Amount, Tag)> {
+  events = read_lines(lines).events
+  pairing.pair(events).handlings.flat_map(handling => {
+    [handling.weight, handling.length].filter_map(
+      position => position.map(at => (events[at].as_measurement().amount, handling.tag))
+    )
+  })
+}
+
+// Finds a script in which the harm gives a fish a measurement that it otherwise doesn't get.
+fn first_script_settled_by(harm: fn([Text]) -> List<Text>) -> Text? {
+  for script in all_scripts() {
+    lines = lines_of(script)
+    unharmed = assigned(lines)
+    if not assigned(harm(lines)).all(entry => unharmed.has(entry)) { return script.utf8_lossy() }
+  }
+
+  none
+}
+
+test "a garbled line settles no doubt, wherever it comes" {
+  position = each(0..7)
+  expect first_script_settled_by(lines => lines[..position] + ["985.00"] + lines[position..])
+    is none
 }
 
 test "any two lines that run together are reported, and leave the next weight in doubt" {

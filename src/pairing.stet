@@ -116,6 +116,11 @@ pub fn pair(events: [Event]) -> Pairing {
     if last_scanned(events, handling.scan) == some(handling.tag) { is_unmeasured(handling) }
   }
 
+  // Nor can scanning any fish that may still be in hand, whatever lines were damaged.
+  claim every handling in result.handlings {
+    if may_be_in_hand(events, handling.tag, handling.scan) { is_unmeasured(handling) }
+  }
+
   // If a length is the next measurement after a weight, it goes to the record with that weight or
   // to none, whichever fish were scanned in between.
   claim every handling in result.handlings {

@@ -91,8 +91,21 @@ spec fn is_in_hand(events: [Event], handling: Handling, turn: Turn, position: In
     and (if follows_weight(events, handling.scan) { turn.length_owed_from is not none })
 }
 
+// Whether the last event before `position`, apart from any damage, is a measurement.
+spec fn follows_measurement(events: [Event], position: Int) -> Bool {
+  decreases position
+
+  if position <= 0 or position > events.size { return false }
+  match events[position - 1] {
+    :measurement(_) => true
+    :damage => follows_measurement(events, position - 1)
+    :scan(_) | :tank_change(_) | :pause => false
+  }
+}
+
 // Whether a scan of this fish at `position` might be a late double scan. That's so from its last
-// scan until a tank change, a pause, or another fish's first scan straight after a measurement.
+// scan until a tank change, a pause, or another fish's first scan after a measurement. Damage makes
+// no difference, since it may be only noise.
 spec fn may_be_in_hand(events: [Event], tag: Tag, position: Int) -> Bool {
   decreases position
 
@@ -102,8 +115,7 @@ spec fn may_be_in_hand(events: [Event], tag: Tag, position: Int) -> Bool {
     :tank_change(_) | :pause => false
     :measurement(_) | :damage => may_be_in_hand(events, tag, before)
     :scan(scan) => {
-      is_next_fish = before > 0
-        and events[before - 1] is :measurement(_)
+      is_next_fish = follows_measurement(events, before)
         and not may_be_in_hand(events, scan.tag, before)
       scan.tag == tag or (not is_next_fish and may_be_in_hand(events, tag, before))
     }
