@@ -40,7 +40,7 @@
   end a pause.
 - A fish gets its first weight. A second is uncertain, even if it's the same number, and so is a
   weight after the length, and any length after either of those.
-- A damaged line may have been only noise, so it doesn't let the fish that was scanned last begin
+- A damaged line may have been only noise, so it doesn't let a fish that may still be in hand begin
   again. After scan A, weight, damaged line, length, scan A, the next weight is uncertain.
 - A fish that's scanned and gets no measurement still has a record, with empty cells.
 - Every tank line clears the bench, even if it names the same tank. So a worker can type one to

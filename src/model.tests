@@ -40,7 +40,9 @@ pub type Model {
   // and ? damage.
   turn: Text = "",
   turn_before: Text = "",
-  last_scanned: Fish? = none,
+
+  // What the turn would be if no line were damaged.
+  undamaged_turn: Text = "",
 }
 
 pub fn Model.new(steps: [Step]) -> Model {
@@ -80,10 +82,12 @@ fn Model.write(edit self, line: Str) {
   @file += "{stamp(@now)} {line}\n"
 }
 
-fn Model.clear_bench(edit self) { (@turn_before, @turn, @last_scanned) = ("", "", none) }
+fn Model.clear_bench(edit self) { (@turn_before, @turn, @undamaged_turn) = ("", "", "") }
+
+fn is_measured(turn: Str) -> Bool { turn.ends_with("w") or turn.ends_with("l") }
 
 fn Model.end_turn_if_measured(edit self) {
-  if @turn.ends_with("w") or @turn.ends_with("l") { (@turn_before, @turn) = (@turn, "") }
+  if is_measured(@turn) { (@turn_before, @turn) = (@turn, "") }
 }
 
 fn Model.garble(edit self, line: Str) {
@@ -95,13 +99,17 @@ fn Model.garble(edit self, line: Str) {
 
 fn Model.scan(edit self, fish: Fish) {
   @write(if @line % 2 == 0 { fish.decimal } else { fish.hex })
+  if not @undamaged_turn.contains(fish.letter) {
+    @end_turn_if_measured()
+    if is_measured(@undamaged_turn) { @undamaged_turn = "" }
+  }
+
   if not @turn.contains(fish.letter) {
-    if @last_scanned != fish { @end_turn_if_measured() }
     @records.push(Record { fish, at: @now, line: @line, tank: @tank, weight: none, length: none })
   }
 
   @turn += fish.letter
-  @last_scanned = fish
+  @undamaged_turn += fish.letter
 }
 
 fn Model.add_measurement(edit self, letter: Str, unit: Str) {
@@ -109,6 +117,7 @@ fn Model.add_measurement(edit self, letter: Str, unit: Str) {
   amount = Number.units((@line + 1) * 37 % 127 * 1250)
   @write("{amount} {unit}")
   @turn += letter
+  @undamaged_turn += letter
 
   scanned = Fish.all.count(fish => @turn.contains(fish.letter))
   rest = @turn.bytes.filter(c => c is 'w' | 'l' | '?').utf8_lossy()

@@ -39,8 +39,9 @@ type Turn {
   length_owed_from: Size? = none,
   fish: Set<Tag> = Set(),
 
-  // If damage began this turn, this may be a fish of an earlier one.
-  last_scanned: Tag? = none,
+  // The fish whose next scan may be a late double scan. If damage began this turn, it may have been
+  // only noise, so they can include fish of earlier turns.
+  in_hand: Set<Tag> = Set(),
   has_damage: Bool = false,
   progress: Progress = :scanned,
 }
@@ -65,15 +66,12 @@ fn Turn.first_candidate(self, kind: Kind) -> Size {
   }
 }
 
-// Whether a scan of this fish may just repeat an earlier one.
-fn Turn.is_double_scan(self, tag: Tag) -> Bool { @fish.has(tag) or @last_scanned == some(tag) }
-
 // Returns the turn that follows this one's last measurement.
-fn Turn.next(self, last: Kind, first_handling: Size) -> Turn {
+fn Turn.next(take self, last: Kind, first_handling: Size) -> Turn {
   Turn {
     first_handling,
     length_owed_from: if last == :weight { @first_handling } else { none },
-    last_scanned: @last_scanned,
+    in_hand: @in_hand,
   }
 }
 
@@ -176,10 +174,19 @@ pub fn pair(events: [Event]) -> Pairing {
       is_in_hand(events, handlings[turn.first_handling], turn, position)
     }
 
-    invariant every tag in turn.fish { may_be_in_hand(events, tag, position) }
-    invariant turn.last_scanned == last_scanned(events, position)
-    invariant if turn.last_scanned is some(tag) {
-      may_be_in_hand(events, tag, position) and (turn.has_damage or turn.fish.has(tag))
+    invariant every tag: Tag {
+      turn.in_hand.has(tag) == may_be_in_hand(events, tag, position)
+    }
+
+    invariant every tag in turn.fish { turn.in_hand.has(tag) }
+    invariant every tag in turn.in_hand { turn.has_damage or turn.fish.has(tag) }
+    invariant if last_scanned(events, position) is some(tag) { turn.in_hand.has(tag) }
+    invariant if follows_measurement(events, position) and just_measured(events, position) is none {
+      turn.fish.size == 0
+    }
+
+    invariant if turn.fish.size == 0 and not follows_measurement(events, position) {
+      turn.in_hand.size == 0
     }
 
     invariant tank == tank_at(events, position)
@@ -192,6 +199,10 @@ pub fn pair(events: [Event]) -> Pairing {
 
     invariant every handling in handlings {
       if last_scanned(events, handling.scan) == some(handling.tag) { is_unmeasured(handling) }
+    }
+
+    invariant every handling in handlings {
+      if may_be_in_hand(events, handling.tag, handling.scan) { is_unmeasured(handling) }
     }
 
     invariant every handling in handlings { takes_no_owed_length(events, handling) }
@@ -225,11 +236,15 @@ pub fn pair(events: [Event]) -> Pairing {
     match event {
       :scan(scan) => {
         // A double scan doesn't begin a turn, or it would take the weight of a fish that's missed.
-        if just_measured(events, position) is some(last) and not turn.is_double_scan(scan.tag) {
-          turn = turn.next(last, handlings.size)
+        if not turn.in_hand.has(scan.tag) {
+          if just_measured(events, position) is some(last) {
+            turn = turn.next(last, handlings.size)
+          }
+
+          if turn.fish.is_empty() { turn.in_hand = Set() }
+          turn.in_hand.add(scan.tag)
         }
 
-        turn.last_scanned = scan.tag
         if turn.fish.add(scan.tag) {
           handlings.push(Handling { tag: scan.tag, tank, scan: position })
         }

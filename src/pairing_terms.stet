@@ -88,6 +88,7 @@ spec fn is_in_hand(events: [Event], handling: Handling, turn: Turn, position: In
     and (handling.weight is none) == (turn.progress == :scanned)
     and handling.length is none
     and last_scanned(events, handling.scan) != some(handling.tag)
+    and not may_be_in_hand(events, handling.tag, handling.scan)
     and (if follows_weight(events, handling.scan) { turn.length_owed_from is not none })
 }
 
@@ -115,8 +116,8 @@ spec fn may_be_in_hand(events: [Event], tag: Tag, position: Int) -> Bool {
     :tank_change(_) | :pause => false
     :measurement(_) | :damage => may_be_in_hand(events, tag, before)
     :scan(scan) => {
-      is_next_fish = follows_measurement(events, before)
-        and not may_be_in_hand(events, scan.tag, before)
+      is_next_fish =
+        follows_measurement(events, before) and not may_be_in_hand(events, scan.tag, before)
       scan.tag == tag or (not is_next_fish and may_be_in_hand(events, tag, before))
     }
   }
