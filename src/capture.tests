@@ -117,6 +117,16 @@ test "a pause clears only the damage that's known to come before it" {
   expect outline([first, "985.12", "TANK 2", last]) == "scan damage tank(2) pause scan"
 }
 
+test "the silence after a time that's too early isn't a pause" {
+  lines = ["2027-01-07 08:00:00 {fish}", "2027-01-07 07:00:01 985.12", "2027-01-07 08:00:02 {fish}"]
+  expect not outline(lines).contains("pause")
+}
+
+test "the silence before a time that's too late isn't a pause" {
+  lines = ["2027-01-07 08:00:00 {fish}", "2027-01-07 09:00:01 250 g", "2027-01-07 08:00:02 281 mm"]
+  expect outline(lines) == "scan damage weight damage length"
+}
+
 test "each problem is reported with its line" {
   lines = [
     "2027-01-07 08:00:05 985.12",
