@@ -58,6 +58,18 @@ test "a garbled line settles no doubt, wherever it comes" {
     is none
 }
 
+test "a wrong time settles no doubt, wherever it comes" {
+  (position, hour) = (each(0..7), each("07", "09"))
+  settled = first_script_settled_by(lines => {
+    // With no line before it, an early time couldn't be told from a real pause.
+    var harmed: List<Text> = ["2027-01-07 08:00:00 TANK 1"] + lines
+    harmed[position + 1] = lines[position].replace(" 08:", " {hour}:")
+    harmed
+  })
+
+  expect settled is none
+}
+
 test "any two lines that run together are reported, and leave the next weight in doubt" {
   body = each(fish_a, "250 g", "US,+00261.0  g", "TANK 1", "# torn fin", "# 2027-01-07 08:00 began")
   first = "{each("", "2027-01-07 08:00:00 ")}{body}"
