@@ -36,21 +36,31 @@ pub table Fault   | message: Str {
 
 pub data Problem { line: Int, fault: Fault }
 
+// How the clock came to its latest time. A pause holds its event's position.
+type ClockStep = steady | went_back | paused(Size)
+
 pub type Capture {
   max_pause: Duration,
   pub readonly events: List<Event> = [],
   pub readonly problems: List<Problem> = [],
   pub readonly line: Int = 0,
   last_activity: Moment? = none,
-  has_untimed_damage: Bool = false,  // since the last activity or tank change
+
+  // A tank change resets these two, since it clears the bench whatever the time is.
+  has_untimed_damage: Bool = false,  // since the last activity
+  last_step: ClockStep = :steady,
 }
+  claim if @last_step is :paused(position) { @events.get(position) is some(:pause) }
 
 pub fn Capture.new(max_pause: Duration) -> Capture { Capture { max_pause } }
 
 pub fn Capture.add_line(edit self, line: [u8]) {
-  // Lines are numbered in turn, and what came before is left as it was.
-  claim @line == old @line + 1 and (old @events).is_prefix_of(@events)
+  // Lines are numbered in turn. What came before is left as it was, but a pause may become damage.
   spec first = (old @events).size
+  claim @line == old @line + 1 and @events.size >= first
+  claim every i, event in old @events {
+    @events[i] == event or (event is :pause and @events[i] is :damage)
+  }
 
   // A line that reads as a scan or a measurement becomes that event, once, and no other line does.
   claim if event_of(line, @line) is some(event) { @events.size > first and @events.last() == event }
@@ -104,6 +114,7 @@ pub fn Capture.add_line(edit self, line: [u8]) {
 fn Capture.change_tank(edit self, name: Text?) {
   @events.push(:tank_change(name))
   @has_untimed_damage = false
+  @last_step = :steady
 }
 
 fn Capture.add_unreadable(edit self, body: [u8], fault: Fault) {
@@ -121,11 +132,20 @@ fn Capture.add_damage(edit self, fault: Fault) {
   @events.push(:damage)
 }
 
+// When the clock goes back, either of the two times may be wrong. So a silence just before or after
+// them may not be real, and counts as damage, which unlike a pause doesn't clear the bench.
 fn Capture.advance_clock(edit self, now: Moment) {
+  step_before = replace(edit @last_step, :steady)
   if @last_activity is some(before) {
+    is_silence = now - before > @max_pause
     if now < before {
+      if step_before is :paused(position) { @events[position] = :damage }
       @add_damage(:clock_went_back)
-    } else if now - before > @max_pause {
+      @last_step = :went_back
+    } else if is_silence and step_before is :went_back {
+      @events.push(:damage)
+    } else if is_silence {
+      @last_step = :paused(@events.size)
       @events.push(:pause)
 
       // A line with no time may have come on either side of the pause.

@@ -127,6 +127,22 @@ test "the silence before a time that's too late isn't a pause" {
   expect outline(lines) == "scan damage weight damage length"
 }
 
+test "a pause that isn't next to a wrong time is still a pause" {
+  expect outline([
+    "2027-01-07 08:00:00 {fish}",
+    "2027-01-07 09:00:00 {fish}",
+    "2027-01-07 09:00:05 {fish}",
+    "2027-01-07 09:00:04 {fish}",
+    "2027-01-07 09:00:06 {fish}",
+    "2027-01-07 10:00:00 {fish}",
+  ]) == "scan pause scan scan damage scan scan pause scan"
+  expect outline([
+    "2027-01-07 08:00:00 {fish}",
+    "2027-01-07 07:00:01 TANK 2",
+    "2027-01-07 08:00:02 {fish}",
+  ]) == "scan damage tank(2) pause scan"
+}
+
 test "each problem is reported with its line" {
   lines = [
     "2027-01-07 08:00:05 985.12",
