@@ -24,6 +24,15 @@ test "the sample, from a file or from standard input" with scenarios {
   })
 }
 
+test "a second day's byte-order mark doesn't cost it its tank and its first fish" with scenarios {
+  with_tool(() => {
+    day = "\u{feff}TANK 2\n2027-03-01 08:00:00 985.000000000001\n2027-03-01 08:00:05 250 g\n"
+    result = run_command("--csv histories", input: sample.utf8_lossy() + day)
+    expect result.exit_code == 0
+    expect result.stdout.contains(quoted("'985.000000000001,2027-03-01 08:00:00,22,2,250,,,,,"))
+  })
+}
+
 test "an empty capture" with scenarios {
   with_tool(() => {
     expect run_command("", input: "") == CommandResult {
