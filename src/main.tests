@@ -33,6 +33,18 @@ test "a second day's byte-order mark doesn't cost it its tank and its first fish
   })
 }
 
+test "a capture reads the same when it's cut into files and joined again" with scenarios {
+  with_tool(() => {
+    (mark, ending) = (each("", "\u{feff}"), each("\n", "\r\n"))
+    lines = sample.utf8_lossy().lines()
+
+    // Each line is a file of its own, and may come after an empty one.
+    start = mark.repeat(each(1, 2))
+    joined = lines.map(line => "{start}{line}{ending}").join("")
+    expect run_command("", input: joined) == CommandResult { stdout: sample_report.utf8_lossy() }
+  })
+}
+
 test "an empty capture" with scenarios {
   with_tool(() => {
     expect run_command("", input: "") == CommandResult {
