@@ -54,6 +54,7 @@
   That goes for a tank line's too. Times have no zone, so it includes the clocks going back.
   Either of the two times may be the wrong one, so a silence just before or after them counts as
   damage and not as a pause.
+- A byte-order mark at the start of any line is ignored, since joined files may each have one.
 - Histories are sorted by tag and then by time. A record's time and line are its first scan's.
 - A gain is since the fish's last measurement of that kind. Its rate is per calendar day, rounded
   to three places, and there's none within one day.

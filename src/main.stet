@@ -17,9 +17,16 @@ type Pause = Duration where it > 0s, "must be more than 0s"
 
 Options is cli.Cli { file as "FILE", csv as "--csv", spelling as "--tags" }
 
+// Each file that was joined into the input may have begun with a byte-order mark.
+fn without_marks(line: [u8]) -> [u8] {
+  var rest = line
+  while rest.strip_prefix("\u{feff}") is some(after) { rest = after }
+  rest
+}
+
 fn read_capture(options: Options) -> Capture {
   var lines = Capture(options.max_pause)
-  io.reader_or_stdin(options.file?.path()).each_line(f: line => lines.add_line(line))
+  io.reader_or_stdin(options.file?.path()).each_line(f: line => lines.add_line(without_marks(line)))
   lines
 }
 
