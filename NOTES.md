@@ -19,6 +19,23 @@
 - **Should a weight be checked against the fish's history?** It isn't. If one fish is scanned but
   not weighed, and the next is weighed but not scanned, the lines look like one good handling, and
   only a pause between them gives it away.
+- **Does the scale repeat a settled weight?** We assume that it prints once. If it prints A's weight
+  again just after B is scanned, B gets that weight, and B's own is uncertain. Doubting both weights
+  whenever there are two would cover that, but would cost a fish its weight each time that the next
+  one's scan is missed.
+- **Can a reader's line be cut short?** A line with only a time is skipped as empty, so a scan that's
+  lost in that way goes unseen, and its weight may go to the fish before. And a decimal tag whose
+  code is under 400, as many countries' are, reads as another fish's hexadecimal tag if it loses two
+  digits. Reporting such empty lines, and a list of the hatchery's tags, would catch these.
+- **Should a mistyped tank line end the tank's name?** `TNAK 4` is reported, and nothing is paired
+  across it, but later fish are listed under the tank before. Blanking the name after every damaged
+  line would cost it for the rest of the tank. A tank line with no time that ends up in a comment,
+  as in `# doneTANK 4`, isn't noticed at all, and a weight can be paired across it.
+- **Is the clock ever changed during a session?** One wrong time is caught if it puts the lines out
+  of order. But a clock that's put forward looks like a pause, even if it had been put back a few
+  lines before. So a fish that's scanned just after that can get the weight of one just before.
+- **Can the same capture be given twice?** The time that goes back is reported, but the handlings
+  are listed twice, with a gain of 0. Repeated lines aren't dropped.
 
 ## Rules that must always hold
 
