@@ -59,9 +59,10 @@ and nothing else does. That a printed tag reads back as itself is only tested.
   before it, however damaged the rest is.
 - Nothing is paired across a line that couldn't be read, such as `TNAK 4`.
 
-What a line reads as (its time, number and unit, or a tank's name) and which lines are skipped are
-only tested. So are finding pauses and times that go back, and not finding them where there are
-none. A tank line that's damaged into a comment or an empty line can't be noticed.
+Only tested: which device a line is from, what it reads as (its time, number and unit, or a tank's
+name), and which lines are skipped. So is finding pauses, times that go back and lines that have run
+together, and not finding them where there are none. A line that's damaged into a comment or an
+empty line can't always be noticed.
 
 **Pairing.** Proved for every sequence of scans, measurements, tank changes, pauses and damage:
 
@@ -71,26 +72,29 @@ none. A tank line that's damaged into a comment or an empty line can't be notice
   measurement, tank change or pause.
 - A fish gets no second weight or length, even if it's scanned again, until another fish has been
   scanned or there's a tank change or a pause.
+- After two fish are mixed up, scanning either again gets it no measurement, until a third is
+  scanned after a measurement, or there's a tank change or a pause. A damaged line doesn't end that.
 - A length that's the next measurement after a weight goes to that weight's record or to none,
   unless a tank change or a pause came between.
 - A fish that's scanned, weighed and measured in that order gets exactly one record, with both
   numbers, however often it's scanned along the way. No other fish's scan or damaged line may come
-  just before its own. That includes a fish that comes back in the same tank, once another has
-  been handled in this way, or there's been a pause.
+  among those lines, or just before them. A fish that comes back in the same tank is covered once
+  another has been handled in this way, or there's been a pause, but not if it comes straight back.
 - A fish gets no second record while only its own scans and measurements come.
 - Each record and each uncertain measurement has the name from the last tank change.
 
 Only tested: that a fish which isn't weighed still gets its length, that one with no measurement
 still has a record, and each uncertain measurement's reason and candidates. Another test tries
-every way for four fish to have one slip each, and finds none with another's measurement.
+every way for four fish to have one slip each, and finds none with another's measurement. Two more
+try every seven steps with two fish, and find that no garbled line or wrong hour settles a doubt.
 
 **The report.** Proved: each record is one row, with its own fish's tag, line, tank, weight and
 length, and each fish has one history. Each uncertain measurement is one row, with its own line,
 tank, amount and unit.
 
 The proofs stop at those rows. Only tested: splitting the file into lines, writing a number in
-digits, the times and their order, the gains, and printing the rows as a table or as CSV. One test
-runs the command on generated captures, and compares both lists with a plain model's. The proofs
-cover the runs that finish, and don't rule out a crash.
+digits, the times and their order, the gains, printing the rows as a table or as CSV, naming the
+damaged lines, and the exit code. One test runs the command on generated captures, and compares both
+lists with a plain model's. The proofs cover the runs that finish, and don't rule out a crash.
 
 The whole capture is held in memory. 750,000 lines take about half a second and 250 MB.
