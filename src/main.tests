@@ -1,7 +1,7 @@
 // These tests run the real main on a simulated machine.
 import csv
 import unicode
-import server/scenarios { CommandResult, run_command, start_command }
+import server/scenarios { CommandResult, run_command, start_command, write_file }
 import ./model { Model, Steps }
 
 const sample: [u8] = embed "../examples/capture.txt"
@@ -186,4 +186,136 @@ test "a capture with a damaged byte still gets a report" (position: u16, new_byt
   var damaged = Capture(2m)
   for line in input.split('\n') { damaged.add_line(line) }
   expect Report(damaged.events, :decimal).text().starts_with("Growth histories")
+}
+
+// Runs the command on a capture file, in which one line may be damaged.
+fn expect_report(input: Str, report: Str, problem: Str? = none) {
+  with_tool(() => {
+    write_file("in", "{input}\n")
+    expect run_command("in") == CommandResult {
+      exit_code: if problem is none { 0 } else { 1 },
+      stdout: "{report}\n",
+      stderr: if problem is some(message) { "trout: {message}\n" } else { "" },
+    }
+  })
+}
+
+test "a fish doesn't get the numbers of one that's still on the scale" with scenarios {
+  input = """
+    TANK R1
+    2027-01-07 08:14:05 985.121002345678
+    2027-01-07 08:14:10 250.4 g
+    2027-01-07 08:14:15 985.121002345701
+    2027-01-07 08:14:20 250.4 g
+    2027-01-07 08:14:25 281 mm
+    2027-01-07 08:14:30 198 g
+    2027-01-07 08:14:35 262 mm
+    2027-01-07 08:14:40 985.121002345746
+    2027-01-07 08:14:45 301 g
+    2027-01-07 08:14:50 295 mm
+    """
+  report = """
+    Growth histories: 3 fish, 3 handlings
+    Tag               Time                 Line  Tank  Weight g  Gain g  g/day  Length mm  Gain mm  mm/day
+    985.121002345678  2027-01-07 08:14:05     2  R1       250.4
+    985.121002345701  2027-01-07 08:14:15     4  R1
+    985.121002345746  2027-01-07 08:14:40     9  R1         301                       295
+
+    Uncertain measurements: 4
+    Time                 Line  Tank  Amount  Unit  Why                                        Scanned fish
+    2027-01-07 08:14:20     5  R1     250.4  g     the fish before may still be on the scale  985.121002345678 or 985.121002345701
+    2027-01-07 08:14:25     6  R1       281  mm    the fish before may still be on the scale  985.121002345678 or 985.121002345701
+    2027-01-07 08:14:30     7  R1       198  g     the fish before may still be on the scale  985.121002345678 or 985.121002345701
+    2027-01-07 08:14:35     8  R1       262  mm    the fish before may still be on the scale  985.121002345678 or 985.121002345701
+    """
+  expect_report(input, report)
+}
+
+test "a repeated weight is noticed in another unit, and past skipped lines" with scenarios {
+  input = """
+    TANK R1
+    2027-01-07 08:14:05 985.121002345678
+    2027-01-07 08:14:10 ST,+00250.4  g
+    2027-01-07 08:14:15 0.0 g
+    2027-01-07 08:14:20 985.121002345701
+    2027-01-07 08:14:25 US,+00251.0  g
+    2027-01-07 08:14:30 985.121002345701
+    2027-01-07 08:14:35 0.2504 kg
+    2027-01-07 08:14:40 985.121002345746
+    2027-01-07 08:14:45 250.5 g
+    2027-01-07 08:14:50 281 mm
+    """
+  report = """
+    Growth histories: 3 fish, 3 handlings
+    Tag               Time                 Line  Tank  Weight g  Gain g  g/day  Length mm  Gain mm  mm/day
+    985.121002345678  2027-01-07 08:14:05     2  R1       250.4
+    985.121002345701  2027-01-07 08:14:20     5  R1
+    985.121002345746  2027-01-07 08:14:40     9  R1       250.5                       281
+
+    Uncertain measurements: 1
+    Time                 Line  Tank  Amount  Unit  Why                                        Scanned fish
+    2027-01-07 08:14:35     8  R1     250.4  g     the fish before may still be on the scale  985.121002345678 or 985.121002345701
+    """
+  expect_report(input, report)
+}
+
+test "an equal weight is no repeat after a length, a tank line or a pause" with scenarios {
+  input = """
+    TANK R1
+    2027-01-07 08:14:05 985.121002345678
+    2027-01-07 08:14:10 250.4 g
+    2027-01-07 08:14:15 281 mm
+    2027-01-07 08:14:20 985.121002345701
+    2027-01-07 08:14:25 250.4 g
+    TANK R2
+    2027-01-07 08:14:30 985.121002345746
+    2027-01-07 08:14:35 250.4 g
+    2027-01-07 08:19:40 985.121002345790
+    2027-01-07 08:19:45 250.4 g
+    2027-01-07 08:19:50 279 mm
+    """
+  report = """
+    Growth histories: 4 fish, 4 handlings
+    Tag               Time                 Line  Tank  Weight g  Gain g  g/day  Length mm  Gain mm  mm/day
+    985.121002345678  2027-01-07 08:14:05     2  R1       250.4                       281
+    985.121002345701  2027-01-07 08:14:20     5  R1       250.4
+    985.121002345746  2027-01-07 08:14:30     8  R2       250.4
+    985.121002345790  2027-01-07 08:19:40    10  R2       250.4                       279
+
+    Uncertain measurements: 0
+    (none)
+    """
+  expect_report(input, report)
+}
+
+test "a repeated weight that's already uncertain names the fish before too" with scenarios {
+  input = """
+    TANK R1
+    2027-01-07 08:14:05 985.121002345678
+    2027-01-07 08:14:10 250.4 g
+    2027-01-07 08:14:15 985.121002345701
+    2027-01-07 08:14:20 985.121002345746
+    2027-01-07 08:14:25 250.4 g
+    2027-01-07 08:14:30 281 mm
+    TANK R2
+    2027-01-07 08:14:35 985.121002345790
+    2027-01-07 08:14:40 198 g
+    2027-01-07 08:14:45 985.1210
+    2027-01-07 08:14:50 198 g
+    """
+  report = """
+    Growth histories: 4 fish, 4 handlings
+    Tag               Time                 Line  Tank  Weight g  Gain g  g/day  Length mm  Gain mm  mm/day
+    985.121002345678  2027-01-07 08:14:05     2  R1       250.4
+    985.121002345701  2027-01-07 08:14:15     4  R1
+    985.121002345746  2027-01-07 08:14:20     5  R1
+    985.121002345790  2027-01-07 08:14:35     9  R2         198
+
+    Uncertain measurements: 3
+    Time                 Line  Tank  Amount  Unit  Why                             Scanned fish
+    2027-01-07 08:14:25     6  R1     250.4  g     more than one fish was scanned  985.121002345678 or 985.121002345701 or 985.121002345746
+    2027-01-07 08:14:30     7  R1       281  mm    more than one fish was scanned  985.121002345678 or 985.121002345701 or 985.121002345746
+    2027-01-07 08:14:50    12  R2       198  g     a line before it is damaged     985.121002345790
+    """
+  expect_report(input, report, "line 11: expected a tag, a weight, a length or TANK and a name")
 }
