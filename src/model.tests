@@ -13,6 +13,8 @@ pub type Step =
   | weigh
   | measure
   | handle(Fish)  // All three steps, so that a generated capture has plenty of good records.
+  | reprint       // The scale prints its last weight again.
+  | hurry(Fish)   // Another fish is weighed, this one is scanned, and the scale reprints.
   | new_tank
   | garbled_tank
   | garbled_line
@@ -35,9 +37,10 @@ pub type Model {
   now: Moment = Moment.from_seconds(1_800_000_000),
   line: Int = 0,
   tank: Text = "",
+  last_weight: Number = 250,
 
   // The turn so far, and the one before. A fish's letter is its scan, w is a weight, l a length
-  // and ? damage.
+  // and ? damage. A ! comes before a weight that repeats the one which ended the turn before.
   turn: Text = "",
   turn_before: Text = "",
 
@@ -54,8 +57,10 @@ pub fn Model.new(steps: [Step]) -> Model {
 fn Model.take_step(edit self, step: Step) {
   match step {
     :scan(fish) => @scan(fish)
-    :weigh => @add_measurement("w", "g")
-    :measure => @add_measurement("l", "mm")
+    :weigh => @weigh(@new_amount())
+    :measure => @add_measurement("l", @new_amount(), "mm")
+    :reprint => @weigh(@last_weight)
+    :hurry(fish) => for each in [Step.weigh, :scan(fish), :reprint] { @take_step(each) }
     :handle(fish) => for each in [Step.scan(fish), :weigh, :measure] { @take_step(each) }
     :new_tank => {
       @tank = "Pond {@line}"
@@ -112,15 +117,23 @@ fn Model.scan(edit self, fish: Fish) {
   @undamaged_turn += fish.letter
 }
 
-fn Model.add_measurement(edit self, letter: Str, unit: Str) {
-  // No two lines have the same amount, so one can't pass for another. It rises and falls.
-  amount = Number.units((@line + 1) * 37 % 127 * 1250)
+// No two lines get the same amount from this, so one can't pass for another. It rises and falls.
+fn Model.new_amount(self) -> Number { Number.units((@line + 1) * 37 % 127 * 1250) }
+
+fn Model.weigh(edit self, amount: Number) {
+  is_next_measurement = not @turn.contains("w") and not @turn.contains("l")
+  if @turn_before.ends_with("w") and is_next_measurement and amount == @last_weight { @turn += "!" }
+  @last_weight = amount
+  @add_measurement("w", amount, "g")
+}
+
+fn Model.add_measurement(edit self, letter: Str, amount: Number, unit: Str) {
   @write("{amount} {unit}")
   @turn += letter
   @undamaged_turn += letter
 
   scanned = Fish.all.count(fish => @turn.contains(fish.letter))
-  rest = @turn.bytes.filter(c => c is 'w' | 'l' | '?').utf8_lossy()
+  rest = @turn.bytes.filter(c => c is 'w' | 'l' | '?' | '!').utf8_lossy()
   if scanned == 1 and rest == "w" {
     @records[@records.size - 1].weight = amount
   } else if scanned == 1 and (rest == "wl" or (rest == "l" and not @turn_before.ends_with("w"))) {

@@ -2,7 +2,7 @@
 part pairing_terms, pairing_lemmas
 
 import ./capture { Event }
-import ./devices { Kind }
+import ./devices { Amount, Kind }
 import ./tags { Tag }
 
 // One time that a fish was at the bench. `scan` is its first scan there.
@@ -104,6 +104,16 @@ pub fn pair(events: [Event]) -> Pairing {
     if handling.weight is some(weight) {
       every rival in 0..weight {
         if has_only_scans(events, rival, weight) { is_scan_of(events[rival], handling.tag) }
+      }
+    }
+  }
+
+  // A weight that only repeats the one before it goes to no fish. Nor does any later measurement
+  // go to a fish that was scanned before it.
+  claim every handling in result.handlings {
+    every repeat in handling.scan..events.size {
+      if repeats_weight(events, repeat) {
+        every later in repeat..events.size { not owns(handling, later) }
       }
     }
   }

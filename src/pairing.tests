@@ -1,12 +1,16 @@
 import ./capture { Measurement, Scan }
 
-// A script has a letter for each event. A, B and C are scans of three fish, w is a weight, l a
-// length, | a tank change, _ a pause and ? damage.
+// A script has a letter for each event. Capitals are scans of fish, w is a new weight, r a repeat
+// of the last weight, l a length of that same number, | a tank change, _ a pause and ? damage.
 fn events_of(script: Str) -> List<Event> {
   at = Moment.epoch()
+  var amount: Amount = 250
   script.bytes.map(letter => match letter {
-    'w' => Event.measurement(Measurement { line: 1, at, kind: :weight, amount: 250 })
-    'l' => :measurement(Measurement { line: 1, at, kind: :length, amount: 300 })
+    'w' | 'r' => {
+      if letter == 'w' { amount += 0.001 }
+      Event.measurement(Measurement { line: 1, at, kind: :weight, amount })
+    }
+    'l' => :measurement(Measurement { line: 1, at, kind: :length, amount })
     '|' => :tank_change("next")
     '_' => :pause
     '?' => :damage
@@ -162,5 +166,18 @@ test "with one slip for each fish, an uncertain measurement names its own, if th
     candidates = pairing.handlings[entry.candidates_from..entry.candidates_to].map(letter_of)
     owner = truth[entry.measurement]
     expect candidates.has(owner) == script.has(owner)
+  }
+}
+
+test "a fish that's still on the scale gives no other its numbers, and is named with them" {
+  (before, scans) = (each(Slip.all).steps.replace("F", "A"), each("C", "CC", "BC", "CD", "?", "?C"))
+  its_own = "{before}Bw{scans}{each("r", "rr", "rl", "rCl", "rClC")}"
+  script = its_own + each("wl", "Cwl", "Cl")
+  expect owners(script)[before.size + 2..].bytes.all(mark => mark is 'A'..='D' | '?' | '!')
+
+  pairing = pair(events_of(script))
+  for entry in pairing.uncertain {
+    candidates = pairing.handlings[entry.candidates_from..entry.candidates_to].map(letter_of)
+    if before.size < entry.measurement < its_own.size { expect candidates.has('B') }
   }
 }

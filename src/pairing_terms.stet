@@ -21,6 +21,21 @@ spec fn has_only_scans(events: [Event], start: Int, end: Int) -> Bool {
   0 <= start and end <= events.size and every i in start..end { events[i] is :scan(_) | :damage }
 }
 
+// Whether the event at `position` is a weight, and the measurement before it is a weight of the
+// same amount, with no tank change or pause between them.
+spec fn repeats_weight(events: [Event], position: Int) -> Bool {
+  any earlier in 0..position {
+    weight_at(events, earlier) is some(amount)
+      and weight_at(events, position) == some(amount)
+      and has_only_scans(events, earlier + 1, position)
+  }
+}
+
+spec fn weight_at(events: [Event], position: Int) -> Amount? {
+  some(:measurement(measurement)) = events.get(position) else return none
+  if measurement.kind == :weight { measurement.amount } else { none }
+}
+
 // The last fish to be scanned before `end`, if there has been no tank change or pause since.
 spec fn last_scanned(events: [Event], end: Int) -> Tag? {
   decreases end
