@@ -19,10 +19,6 @@
 - **Should a weight be checked against the fish's history?** It isn't. If one fish is scanned but
   not weighed, and the next is weighed but not scanned, the lines look like one good handling, and
   only a pause between them gives it away.
-- **Does the scale repeat a settled weight?** We assume that it prints once. If it prints A's weight
-  again just after B is scanned, B gets that weight, and B's own is uncertain. Doubting both weights
-  whenever there are two would cover that, but would cost a fish its weight each time that the next
-  one's scan is missed.
 - **Can a reader's line be cut short?** A line with only a time is skipped as empty, so a scan that's
   lost in that way goes unseen, and its weight may go to the fish before. And a decimal tag whose
   code is under 400, as many countries' are, reads as another fish's hexadecimal tag if it loses two
@@ -43,10 +39,12 @@
    different tags are never the same fish.
 2. A measurement belongs to at most one fish.
 3. A measurement is never paired with a scan across a tank change.
-4. A weight that could belong to either of two fish is left unassigned.
+4. A weight that could belong to either of two fish is left unassigned, including one that only
+   repeats the weight just before it.
 5. No measurement is lost: it's in a fish's history, or on the uncertain list.
 6. A fish that's scanned, weighed and measured in the usual way gets one record with both numbers,
    even if it was scanned twice before it was weighed, or comes back to the bench after another.
+   The one exception is a weight that repeats the one just before it, as in rule 4.
 
 ## Other rules
 
@@ -57,6 +55,12 @@
   end a pause.
 - A fish gets its first weight. A second is uncertain, even if it's the same number, and so is a
   weight after the length, and any length after either of those.
+- A weight is a repeat if it's exactly the amount of the measurement before it, in whatever unit,
+  that was a weight too, and another fish's scan or a damaged line came between them, but no tank
+  line or pause. The first weight stays put. The repeat and the rest of its turn are uncertain, and
+  name the fish before too. Damage or several scans, if there were any, are still the reason given.
+- A turn ends when a measurement is directly followed by a new fish's scan or a damaged line. "The
+  fish before" are those of the last turn alone, even if one weight is repeated over several turns.
 - A damaged line may have been only noise, so it doesn't let a fish that may still be in hand begin
   again. After scan A, weight, damaged line, length, scan A, the next weight is uncertain.
 - A fish that's scanned and gets no measurement still has a record, with empty cells.

@@ -39,12 +39,14 @@ A fish is scanned, weighed and then measured. A tank line, or a pause of over tw
 | scan A, weight, scan B, weight | A record for each, with no length |
 | scan A, scan B, weight | Uncertain: it's A's or B's |
 | scan A, weight, scan B, length | A has its weight. The length is A's or B's |
+| scan A, weight, scan B, the same weight | A has its weight, and may still be on the scale. The second is A's or B's, and so is all that's measured before the next fish |
 | scan A, weight, length, weight | The second weight is uncertain, since a scan may have been missed |
 | scan A, tank line or pause, weight | Uncertain: no fish was scanned |
 | scan A, damaged line, weight | Uncertain: that line may have been another fish's scan |
 
 The report gives line numbers. To settle a doubt, edit a copy of the capture and run it again: put
-`#` before a stray line, or add a missed scan with the same time as its weight.
+`#` before a stray line, or add a missed scan with the same time as its weight. If two fish really
+did weigh the same, repeat the tank line before the second one's scan.
 
 ## What's proved, and what's tested
 
@@ -70,6 +72,8 @@ empty line can't always be noticed.
 - Nothing is paired across a tank change, a pause, a damaged line or another fish's scan.
 - A fish gets a weight only if no other was scanned, and no line was damaged, since the last
   measurement, tank change or pause.
+- No fish gets a weight that equals the weight just before it, unless a length, a tank change or a
+  pause came between. Nor does a later measurement go to a record that began before that repeat.
 - A fish gets no second weight or length, even if it's scanned again, until another fish has been
   scanned or there's a tank change or a pause.
 - After two fish are mixed up, scanning either again gets it no measurement, until a third is
@@ -78,8 +82,9 @@ empty line can't always be noticed.
   unless a tank change or a pause came between.
 - A fish that's scanned, weighed and measured in that order gets exactly one record, with both
   numbers, however often it's scanned along the way. No other fish's scan or damaged line may come
-  among those lines, or just before them. A fish that comes back in the same tank is covered once
-  another has been handled in this way, or there's been a pause, but not if it comes straight back.
+  among those lines, or just before them, and its weight mustn't be such a repeat. A fish that
+  comes back in the same tank is covered once another has been handled in this way, or there's been
+  a pause, but not if it comes straight back.
 - A fish gets no second record while only its own scans and measurements come.
 - Each record and each uncertain measurement has the name from the last tank change.
 

@@ -1,7 +1,7 @@
 // Decides which fish each measurement belongs to. Events are named by their position in the list.
 part pairing_terms, pairing_lemmas
 
-import ./capture { Event }
+import ./capture { Event, Measurement }
 import ./devices { Amount, Kind }
 import ./tags { Tag }
 
@@ -14,6 +14,7 @@ pub table Reason  | message: Str {
   damage          | "a line before it is damaged"
   missed_scan     | "may be of a fish that wasn't scanned"
   length_was_owed | "the fish before had no length yet"
+  still_on_scale  | "the fish before may still be on the scale"
 }
 
 // A measurement that's given to no fish. The scanned fish that it may belong to are those of the
@@ -31,19 +32,25 @@ pub data Pairing { handlings: List<Handling> = [], uncertain: List<Uncertain> = 
 // How far a turn has come through the steps: scan, weigh, measure.
 type Progress = scanned | weighed | finished
 
+// A turn that ended on a weight. Its fish is owed a length, and may still be on the scale.
+data Unfinished { first_handling: Size, weight: Amount }
+
 // A run of scans and the measurements that follow it. A turn that goes well has one fish.
 type Turn {
   first_handling: Size,
-
-  // If the turn before ended on a weight, this is that turn's first handling.
-  length_owed_from: Size? = none,
+  unfinished_before: Unfinished? = none,
   fish: Set<Tag> = Set(),
 
   // The fish whose next scan may be a late double scan. If damage began this turn, it may have been
   // only noise, so they can include fish of earlier turns.
   in_hand: Set<Tag> = Set(),
   has_damage: Bool = false,
+  has_repeat: Bool = false,  // Its first measurement repeated the weight before.
   progress: Progress = :scanned,
+}
+
+fn Turn.is_repeat(self, next: Measurement) -> Bool {
+  @progress == :scanned and next.kind == :weight and @unfinished_before?.weight == some(next.amount)
 }
 
 // Returns why the next measurement can't be given to this turn's fish, or none if it can.
@@ -51,33 +58,39 @@ fn Turn.doubt(self, kind: Kind) -> Reason? {
   if @has_damage { return :damage }
   if @fish.size == 0 { return :no_scan }
   if @fish.size > 1 { return :several_scans }
+  if @has_repeat { return :still_on_scale }
   match (@progress, kind) {
     (:scanned, :weight) | (:weighed, :length) => none
-    (:scanned, :length) => if @length_owed_from is none { none } else { :length_was_owed }
+    (:scanned, :length) => if @unfinished_before is none { none } else { :length_was_owed }
     (:weighed, :weight) | (:finished, _) => :missed_scan
   }
 }
 
 fn Turn.first_candidate(self, kind: Kind) -> Size {
-  if kind == :length and @progress == :scanned and @length_owed_from is some(earlier) {
-    earlier
+  may_be_owed = kind == :length and @progress == :scanned
+  if (may_be_owed or @has_repeat) and @unfinished_before is some(before) {
+    before.first_handling
   } else {
     @first_handling
   }
 }
 
 // Returns the turn that follows this one's last measurement.
-fn Turn.next(take self, last: Kind, first_handling: Size) -> Turn {
+fn Turn.next(take self, last: Measurement, first_handling: Size) -> Turn {
   Turn {
     first_handling,
-    length_owed_from: if last == :weight { @first_handling } else { none },
+    unfinished_before: if last.kind == :weight {
+      Unfinished { first_handling: @first_handling, weight: last.amount }
+    } else {
+      none
+    },
     in_hand: @in_hand,
   }
 }
 
-// If the event before `position` is a measurement, returns its kind.
-fn just_measured(events: [Event], position: Size) -> Kind? {
-  if events.get(position - 1) is some(:measurement(measurement)) { measurement.kind } else { none }
+// If the event before `position` is a measurement, returns it.
+fn just_measured(events: [Event], position: Size) -> Measurement? {
+  if events.get(position - 1) is some(:measurement(measurement)) { measurement } else { none }
 }
 
 pub fn pair(events: [Event]) -> Pairing {
@@ -141,14 +154,16 @@ pub fn pair(events: [Event]) -> Pairing {
     }
   }
 
-  // Scanning, weighing and measuring in the usual way leaves nothing uncertain.
+  // Scanning, weighing and measuring in the usual way leaves nothing uncertain, unless the weight
+  // repeats the one before.
   claim every entry in result.uncertain {
     every start: Int { not is_usual_step(events, start, entry.measurement) }
   }
 
-  // A fish that's handled in the usual way gets a record with both numbers, and no other record.
+  // A fish that's handled in the usual way gets a record with both numbers, and no other record,
+  // with that same exception.
   claim every start: Int, weight: Int, length: Int {
-    if is_usual(events, start, weight, length) {
+    if is_usual(events, start, weight, length) and not repeats_weight(events, weight) {
       has_one_record(result.handlings, start, weight, length)
     }
   } by {
@@ -181,7 +196,7 @@ pub fn pair(events: [Event]) -> Pairing {
     }
 
     invariant if turn.fish.size == 1 and not turn.has_damage and turn.progress != :finished {
-      is_in_hand(events, handlings[turn.first_handling], turn, position)
+      turn.has_repeat or is_in_hand(events, handlings[turn.first_handling], turn, position)
     }
 
     invariant every tag: Tag {
@@ -215,6 +230,16 @@ pub fn pair(events: [Event]) -> Pairing {
       if may_be_in_hand(events, handling.tag, handling.scan) { is_unmeasured(handling) }
     }
 
+    invariant every handling in handlings {
+      if handling.weight is some(weight) { not repeats_weight(events, weight) }
+    }
+
+    invariant if turn.progress == :scanned { not turn.has_repeat }
+    invariant if turn.fish.size == 0 and not turn.has_damage { turn.unfinished_before is none }
+    invariant if turn.fish.size == 1 and not turn.has_damage and turn.progress == :scanned {
+      turn.unfinished_before?.weight == weight_at(events, handlings[turn.first_handling].scan - 1)
+    }
+
     invariant every handling in handlings { takes_no_owed_length(events, handling) }
     invariant if turn.fish.size == 0 and not turn.has_damage and turn.progress == :scanned {
       not follows_weight(events, position)
@@ -235,7 +260,10 @@ pub fn pair(events: [Event]) -> Pairing {
 
     invariant every start: Int, weight: Int {
       if is_clean_weighing(events, start, weight, position) {
-        turn.fish.size == 1 and not turn.has_damage and turn.progress == :weighed
+        turn.fish.size == 1
+          and not turn.has_damage
+          and turn.progress == :weighed
+          and turn.has_repeat == repeats_weight(events, weight)
       }
     }
 
@@ -265,6 +293,7 @@ pub fn pair(events: [Event]) -> Pairing {
       }
       :measurement(measurement) => {
         kind = measurement.kind
+        if turn.is_repeat(measurement) { turn.has_repeat = true }
         if turn.doubt(kind) is some(reason) {
           uncertain.push(Uncertain {
             measurement: position,

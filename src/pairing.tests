@@ -109,6 +109,35 @@ test "a length between one fish's weight and the next's may be either's" {
   expect doubts("wBl") == ["no_scan()", "length_was_owed(B)"]
 }
 
+test "a repeated weight leaves the rest of its turn uncertain, and the first weight stays" {
+  expect owners("AwBrlwlCwl") == "AaB!!!!Ccc"
+  expect doubts(each("AwBrl", "AwBBrw", "AwBrBl")) == ["still_on_scale(AB)", "still_on_scale(AB)"]
+  expect doubts("wBr") == ["no_scan()", "still_on_scale(B)"]
+  expect doubts("AwBrCr") == ["still_on_scale(AB)", "still_on_scale(BC)"]
+  expect owners("AwBrAwl") == "AaB!Aaa"
+}
+
+test "a repeated weight keeps the reason that damage or several scans give it" {
+  expect doubts("AwBCrl") == ["several_scans(ABC)", "several_scans(ABC)"]
+  expect doubts("AwABr") == ["several_scans(AB)"]
+  expect doubts("AwBrBCw") == ["still_on_scale(AB)", "several_scans(ABC)"]
+  expect doubts(each("Aw?Brl", "AwB?rl")) == ["damage(AB)", "damage(AB)"]
+  expect doubts("Aw?r") == ["damage(A)"]
+}
+
+test "damage straight after a repeated weight begins a turn, as it does after any other" {
+  expect doubts("AwBr?Cw") == ["still_on_scale(AB)", "damage(C)"]
+}
+
+test "an equal weight is a repeat only if it's the next fish's first measurement" {
+  gap = each("|", "_")
+  expect owners("Aw{gap}Brl") == "Aa{gap}Bbb" and owners("AwB{gap}Brl") == "AaB{gap}Bbb"
+  expect owners("AwlBrl") == "AaaBbb"
+  expect doubts(each("Awr", "AwAr")) == ["missed_scan(A)"]
+  expect doubts("AwBwr") == ["missed_scan(B)"]
+  expect doubts("AwBlr") == ["length_was_owed(AB)", "missed_scan(B)"]
+}
+
 test "nothing is paired across a tank change or a pause" {
   gap = each("|", "_")
   expect doubts("A{gap}wl") == ["no_scan()", "no_scan()"]
@@ -173,11 +202,15 @@ test "a fish that's still on the scale gives no other its numbers, and is named 
   (before, scans) = (each(Slip.all).steps.replace("F", "A"), each("C", "CC", "BC", "CD", "?", "?C"))
   its_own = "{before}Bw{scans}{each("r", "rr", "rl", "rCl", "rClC")}"
   script = its_own + each("wl", "Cwl", "Cl")
-  expect owners(script)[before.size + 2..].bytes.all(mark => mark is 'A'..='D' | '?' | '!')
+
+  // If C's first scan was garbled, its next begins a turn, in which it may get its own numbers.
+  next_turn = if scans == "?" { script.find_or_end('C') } else { script.size }
+  in_doubt = owners(script)[before.size + 2..max(its_own.size, next_turn)]
+  expect in_doubt.bytes.all(mark => mark is 'A'..='D' | '?' | '!')
 
   pairing = pair(events_of(script))
   for entry in pairing.uncertain {
     candidates = pairing.handlings[entry.candidates_from..entry.candidates_to].map(letter_of)
-    if before.size < entry.measurement < its_own.size { expect candidates.has('B') }
+    if before.size < entry.measurement < next_turn { expect candidates.has('B') }
   }
 }

@@ -19,7 +19,7 @@ proof fn usual_gets_one_record(
   }
 
   require every entry in pairing.uncertain { not is_usual_step(events, start, entry.measurement) }
-  claim if is_usual(events, start, weight, length) {
+  claim if is_usual(events, start, weight, length) and not repeats_weight(events, weight) {
     has_one_record(pairing.handlings, start, weight, length)
   }
 }

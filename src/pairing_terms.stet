@@ -104,7 +104,7 @@ spec fn is_in_hand(events: [Event], handling: Handling, turn: Turn, position: In
     and handling.length is none
     and last_scanned(events, handling.scan) != some(handling.tag)
     and not may_be_in_hand(events, handling.tag, handling.scan)
-    and (if follows_weight(events, handling.scan) { turn.length_owed_from is not none })
+    and (if follows_weight(events, handling.scan) { turn.unfinished_before is not none })
 }
 
 // Whether the last event before `position`, apart from any damage, is a measurement.
@@ -165,10 +165,14 @@ spec fn is_usual(events: [Event], start: Int, weight: Int, length: Int) -> Bool 
     and is_reading(events[length], :length)
 }
 
-// Whether the event at `position` is the weight or the length of a usual handling from `start`.
+// Whether the event at `position` is the weight or the length of a usual handling from `start`,
+// whose weight is no repeat.
 spec fn is_usual_step(events: [Event], start: Int, position: Int) -> Bool {
-  is_clean_weighing(events, start, position, position + 1)
-    or any weight: Int { is_usual(events, start, weight, position) }
+  (is_clean_weighing(events, start, position, position + 1)
+      and not repeats_weight(events, position))
+    or any weight: Int {
+      is_usual(events, start, weight, position) and not repeats_weight(events, weight)
+    }
 }
 
 // Whether just one record begins in `start..=length`, and it has that scan, weight and length.
