@@ -319,3 +319,71 @@ test "a repeated weight that's already uncertain names the fish before too" with
     """
   expect_report(input, report, "line 11: expected a tag, a weight, a length or TANK and a name")
 }
+
+test "nothing is paired across a tank line that ran on from a comment" with scenarios {
+  input = """
+    TANK R1
+    2027-01-07 08:14:05 985.121002345678
+    # doneTANK R2
+    2027-01-07 08:14:10 198 g
+    TANK R3
+    2027-01-07 08:14:15 985.121002345701
+    2027-01-07 08:14:20 250.4 g
+    2027-01-07 08:14:25 281 mm
+    """
+  report = """
+    Growth histories: 2 fish, 2 handlings
+    Tag               Time                 Line  Tank  Weight g  Gain g  g/day  Length mm  Gain mm  mm/day
+    985.121002345678  2027-01-07 08:14:05     2  R1
+    985.121002345701  2027-01-07 08:14:15     6  R3       250.4                       281
+
+    Uncertain measurements: 1
+    Time                 Line  Tank  Amount  Unit  Why                          Scanned fish
+    2027-01-07 08:14:10     4           198  g     a line before it is damaged
+    """
+  expect_report(input, report, "line 3: two lines have run together")
+}
+
+test "two tank lines that ran together don't name a tank" with scenarios {
+  input = """
+    TANK BTANK C
+    2027-01-07 08:14:05 985.121002345678
+    2027-01-07 08:14:10 198 g
+    2027-01-07 08:14:15 262 mm
+    2027-01-07 08:14:20 985.121002345701
+    2027-01-07 08:14:25 250.4 g
+    2027-01-07 08:14:30 281 mm
+    """
+  report = """
+    Growth histories: 2 fish, 2 handlings
+    Tag               Time                 Line  Tank  Weight g  Gain g  g/day  Length mm  Gain mm  mm/day
+    985.121002345678  2027-01-07 08:14:05     2
+    985.121002345701  2027-01-07 08:14:20     5           250.4                       281
+
+    Uncertain measurements: 2
+    Time                 Line  Tank  Amount  Unit  Why                          Scanned fish
+    2027-01-07 08:14:10     3           198  g     a line before it is damaged  985.121002345678
+    2027-01-07 08:14:15     4           262  mm    a line before it is damaged  985.121002345678
+    """
+  expect_report(input, report, "line 1: two lines have run together")
+}
+
+test "a comment or a tank's name may still mention a tank" with scenarios {
+  input = """
+    TANK Fishtank 2
+    2027-01-07 08:14:05 985.121002345678
+    #TANK 4
+    2027-01-07 08:14:10 250.4 g
+    # moved to TANK 4
+    2027-01-07 08:14:15 281 mm
+    """
+  report = """
+    Growth histories: 1 fish, 1 handling
+    Tag               Time                 Line  Tank        Weight g  Gain g  g/day  Length mm  Gain mm  mm/day
+    985.121002345678  2027-01-07 08:14:05     2  Fishtank 2     250.4                       281
+
+    Uncertain measurements: 0
+    (none)
+    """
+  expect_report(input, report)
+}
