@@ -9,10 +9,24 @@ spec fn has_tank_at(text: [u8], at: Int) -> Bool {
     and text[at + 3] is 'k' | 'K'
 }
 
-// Whether the word is anywhere in the text, with no # before it that could begin a comment.
+// Whether the word is in capitals, straight after other text, and has a name after it.
+spec fn is_run_on_at(text: [u8], at: Int) -> Bool {
+  0 < at < text.size - 5
+    and not text[at - 1].is_space()
+    and text[at - 1] != '#'
+    and text[at] == 'T'
+    and text[at + 1] == 'A'
+    and text[at + 2] == 'N'
+    and text[at + 3] == 'K'
+    and text[at + 4] is ' ' | '\t'
+    and any i in at + 5..text.size { not text[i].is_space() }
+}
+
+// Whether the word is anywhere in the text, and isn't just part of a comment: it has no # before
+// it, or it has run on from the comment's end.
 pub spec fn says_tank(text: [u8]) -> Bool {
   any at in 0..text.size {
-    has_tank_at(text, at) and every i in 0..at { text[i] != '#' }
+    has_tank_at(text, at) and (is_run_on_at(text, at) or every i in 0..at { text[i] != '#' })
   }
 }
 

@@ -1,5 +1,5 @@
 // Harm to a capture may cost a fish its measurements, but it mustn't go unseen or settle a doubt.
-import ./capture { Capture }
+import ./capture { Capture, Problem }
 import ./devices { Amount }
 import ./pairing
 import ./tags { Tag }
@@ -77,5 +77,19 @@ test "any two lines that run together are reported, and leave the next weight in
   second = "{time} {each(fish_a, "250 g", "281 mm", "TANK 2")}"
   input = read_lines([first + each("", " ", "\r") + second, "{time} {fish_b}", "{time} 198 g"])
   expect input.problems.map(problem => problem.line) == [1]
+  expect pairing.pair(input.events).uncertain.size == 1
+}
+
+test "nothing is paired across a tank line that's joined to any comment or name" (text: List<u8>) {
+  start = each("", "2027-01-07 08:00:02 ") + each("#", "# ", "# TANK 1 ", "TANK ", "tank\t")
+  ending = each("e", "7", ".", "é", "TANK", "\u{feff}", "2027-01-07 08:00:02 250 g")
+  joined = concat([start, text.filter(c => c != '\n'), ending, each("TANK 2", "TANK\t Pond 2")])
+
+  var input = Capture(2m)
+  input.add_line("2027-01-07 08:00:01 {fish_a}")
+  input.add_line(joined)
+  input.add_line("2027-01-07 08:00:03 198 g")
+  expect input.problems == [Problem { line: 2, fault: :run_together }]
+  expect input.events[1..3] == [:tank_change(none), :damage]
   expect pairing.pair(input.events).uncertain.size == 1
 }
