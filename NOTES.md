@@ -25,8 +25,7 @@
   digits. Reporting such empty lines, and a list of the hatchery's tags, would catch these.
 - **Should a mistyped tank line end the tank's name?** `TNAK 4` is reported, and nothing is paired
   across it, but later fish are listed under the tank before. Blanking the name after every damaged
-  line would cost it for the rest of the tank. A tank line with no time that ends up in a comment,
-  as in `# doneTANK 4`, isn't noticed at all, and a weight can be paired across it.
+  line would cost it for the rest of the tank.
 - **Is the clock ever changed during a session?** One wrong time is caught if it puts the lines out
   of order. But a clock that's put forward looks like a pause, even if it had been put back a few
   lines before. So a fish that's scanned just after that can get the weight of one just before.
@@ -71,6 +70,9 @@
 - A line that ends with a device's or a tank's whole line, time and all, is two lines run together.
   So is one with a carriage return inside it. It's a damaged line, even if it began as a tank line
   or a comment, unless only `#` comes before the second line.
+- A comment or a tank's name is also two lines run together if it has `TANK` in capitals, straight
+  after anything but a space, a tab or `#`, and then a space or a tab and more text. It's a damaged
+  line with "tank" in it. That includes `TANK FISHTANK 2`, and a `#` before it doesn't leave it out.
 - A time that's earlier than the one before is reported, and counts as a damaged line before it.
   That goes for a tank line's too. Times have no zone, so it includes the clocks going back.
   Either of the two times may be the wrong one, so a silence just before or after them counts as

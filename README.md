@@ -58,13 +58,14 @@ and nothing else does. That a printed tag reads back as itself is only tested.
 - A line that reads as a scan or a measurement reaches the pairing once, in order, and no other
   scan or measurement does. Any other line is skipped, changes the tank or is listed as damaged.
 - Nothing is paired across a line that has "tank" in it, in upper or lower case and with no `#`
-  before it, however damaged the rest is.
+  before it, however damaged the rest is. Nor across a comment in which `TANK` and a name directly
+  follow other text, as in `# doneTANK R2`.
 - Nothing is paired across a line that couldn't be read, such as `TNAK 4`.
 
 Only tested: which device a line is from, what it reads as (its time, number and unit, or a tank's
 name), and which lines are skipped. So is finding pauses, times that go back and lines that have run
-together, and not finding them where there are none. A line that's damaged into a comment or an
-empty line can't always be noticed.
+together, such as `TANK BTANK C`, and not finding them where there are none. A line that's damaged
+into a comment or an empty line can't always be noticed.
 
 **Pairing.** Proved for every sequence of scans, measurements, tank changes, pauses and damage:
 

@@ -120,7 +120,7 @@ fn Capture.change_tank(edit self, name: Text?) {
 fn Capture.add_unreadable(edit self, body: [u8], fault: Fault) {
   // If this was a tank line, the fish after it mustn't be recorded in the tank before.
   if body.lower_ascii().contains("tank") { @change_tank(none) }
-  is_run_together = run_on_start(body) is not none
+  is_run_together = run_on_start(body) is not none or hides_tank_line(body)
   @add_damage(if is_run_together { :run_together } else { fault })
 
   // A line's time says nothing of when a second line ran on from it.
@@ -179,7 +179,7 @@ fn device_message(body: [u8]) -> Message? {
 
 fn tank_name(body: [u8]) -> Text? {
   (keyword, rest) = first_word(body)
-  if not is_tank_keyword(keyword) { return none }
+  if not is_tank_keyword(keyword) or hides_tank_line(body) { return none }
   name = try rest.utf8()
   if name.is_empty() or name.chars.any(c => c.is_unsafe_to_print()) { return none }
   if run_on_start(rest) is none { name } else { none }
@@ -189,7 +189,9 @@ const comment_marks = ascii_set("# \t")
 
 // A line that directly follows the # was put there on purpose, to leave it out.
 fn is_comment(body: [u8]) -> Bool {
-  if not body.starts_with("#") { return false }
+  claim if result { not says_tank(body) }
+
+  if not body.starts_with("#") or hides_tank_line(body) { return false }
   start = run_on_start(body) else return true
   body[..start].all(c => comment_marks.has(c))
 }
@@ -206,6 +208,24 @@ fn run_on_start(text: [u8]) -> Size? {
   }
 
   none
+}
+
+// Whether a tank line with no time has run on from a comment or a tank's name. Those are free text,
+// so the word only counts in capitals, and joined to what's before it.
+fn hides_tank_line(body: [u8]) -> Bool {
+  claim if body.starts_with("#") and not result {
+    every at: Int { not is_run_on_at(body, at) }
+  }
+
+  if not body.starts_with("#") and not is_tank_keyword(first_word(body).0) { return false }
+  for at in 1..body.size - 5 {
+    invariant every earlier in 0..at { not is_run_on_at(body, earlier) }
+
+    is_joined = not comment_marks.has(body[at - 1])
+    if is_joined and body[at..].starts_with("TANK") and blanks.has(body[at + 4]) { return true }
+  }
+
+  false
 }
 
 fn is_tank_keyword(word: [u8]) -> Bool { word.equals_no_case_ascii("tank") }

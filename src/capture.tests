@@ -80,6 +80,21 @@ test "a # leaves out the line that follows it, and a comment may mention anythin
   expect outline(["# {each("TANK 2 is next", "was 250 g", "fed 2027-01-07 08:00 by Jo")}"]) == ""
 }
 
+test "TANK begins a second line only in capitals, joined to the text before and with a name" {
+  text =
+    each("Fishtank 2", "FISHTANK", "FISHTANKS 2", "FISHTANK:2", "TANK 2", "B TANK 2", "B#TANK 2")
+  expect outline(["{each("#", "# ", "#\t")}{text}{each("", " ")}"]) == ""
+  expect outline(["TANK {text}{each("", " ")}"]) == "tank({text})"
+  expect outline([each("TANK FISHTANK 2", "#TANK BTANK C", "#2027-01-07 08:00:00 TANK BTANK C")])
+    == "tank(?) damage"
+}
+
+test "a device's line that a tank line ran on from is unreadable, and ends the tank" {
+  line = "2027-01-07 08:00:00 250 gTANK 2"
+  expect outline([line]) == "tank(?) damage"
+  expect read_lines([line]).problems == [Problem { line: 1, fault: :unrecognized }]
+}
+
 test "a tank's name may have a time in it" {
   name = each("2027-01-07", "2 since 2027-01-07 08:00", "2027-01-07 08:00 batch", "over 250 g")
   expect outline(["TANK {name}"]) == "tank({name})"
