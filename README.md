@@ -57,6 +57,8 @@ and nothing else does. That a printed tag reads back as itself is only tested.
 
 - A line that reads as a scan or a measurement reaches the pairing once, in order, and no other
   scan or measurement does. Any other line is skipped, changes the tank or is listed as damaged.
+- A line changes nothing that came before it, except that one which is reported for a time that
+  goes back may turn one pause into damage.
 - Nothing is paired across a line that has "tank" in it, in upper or lower case and with no `#`
   before it, however damaged the rest is. Nor across a comment in which `TANK` and a name directly
   follow other text, as in `# doneTANK R2`.

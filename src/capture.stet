@@ -55,11 +55,18 @@ pub type Capture {
 pub fn Capture.new(max_pause: Duration) -> Capture { Capture { max_pause } }
 
 pub fn Capture.add_line(edit self, line: [u8]) {
-  // Lines are numbered in turn. What came before is left as it was, but a pause may become damage.
+  // Lines are numbered in turn. What came before is left as it was, but one pause at most becomes
+  // damage, and only if this line is reported for a time that goes back.
   spec first = (old @events).size
   claim @line == old @line + 1 and @events.size >= first
   claim every i, event in old @events {
-    @events[i] == event or (event is :pause and @events[i] is :damage)
+    if @events[i] != event {
+      event is :pause
+        and @events[i] is :damage
+        and @problems.get((old @problems).size)
+          == some(Problem { line: @line, fault: :clock_went_back })
+        and every j, other in old @events { j == i or @events[j] == other }
+    }
   }
 
   // A line that reads as a scan or a measurement becomes that event, once, and no other line does.

@@ -387,3 +387,27 @@ test "a comment or a tank's name may still mention a tank" with scenarios {
     """
   expect_report(input, report)
 }
+
+test "a time that goes back leaves an earlier pause alone" with scenarios {
+  input = """
+    TANK R1
+    2027-01-07 08:14:05 985.121002345678
+    2027-01-07 08:19:10 985.121002345701
+    2027-01-07 08:19:15 198 g
+    2027-01-07 08:19:20 262 mm
+    2027-01-07 08:18:25 985.121002345746
+    2027-01-07 08:18:30 250.4 g
+    """
+  report = """
+    Growth histories: 3 fish, 3 handlings
+    Tag               Time                 Line  Tank  Weight g  Gain g  g/day  Length mm  Gain mm  mm/day
+    985.121002345678  2027-01-07 08:14:05     2  R1
+    985.121002345701  2027-01-07 08:19:10     3  R1         198                       262
+    985.121002345746  2027-01-07 08:18:25     6  R1
+
+    Uncertain measurements: 1
+    Time                 Line  Tank  Amount  Unit  Why                          Scanned fish
+    2027-01-07 08:18:30     7  R1     250.4  g     a line before it is damaged  985.121002345746
+    """
+  expect_report(input, report, "line 6: its time is earlier than the one before")
+}
