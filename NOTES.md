@@ -2,35 +2,7 @@
 
 ## Open questions about the spec
 
-- **What do the devices print?** The spec gives no sample, so the formats in README.md are a
-  choice: ISO 11784 tags, and numbers with a unit, behind a time that the capture program adds.
-  Check them against a real capture.
-- **Who records a tank change?** None of the three devices can, so it's a `TANK name` line.
-- **Is one fish handled at a time?** We assume so. After scan A, scan B, weight, that weight is
-  left unassigned, but the next fish to be scanned starts clean. A crew that always scans one fish
-  ahead would get wrong records. Doubting everything after one skipped weight would cover that
-  crew, but would cost every other crew the rest of the tank.
-- **Is a fish often scanned again as it's released?** We can't tell that from a fish that's about
-  to be weighed again. So after scan A, weight, length, scan A, the next weight is left unassigned,
-  even if B is scanned first. If an antenna reads every fish on its way out, nearly everything
-  will be uncertain, and this rule should be relaxed. For the same reason, a fish that really does
-  come back is doubted until another has had a turn. A fish whose scan was missed or garbled doesn't
-  count, and nor does one that was mixed up with it.
-- **Should a weight be checked against the fish's history?** It isn't. If one fish is scanned but
-  not weighed, and the next is weighed but not scanned, the lines look like one good handling, and
-  only a pause between them gives it away.
-- **Can a reader's line be cut short?** A line with only a time is skipped as empty, so a scan that's
-  lost in that way goes unseen, and its weight may go to the fish before. And a decimal tag whose
-  code is under 400, as many countries' are, reads as another fish's hexadecimal tag if it loses two
-  digits. Reporting such empty lines, and a list of the hatchery's tags, would catch these.
-- **Should a mistyped tank line end the tank's name?** `TNAK 4` is reported, and nothing is paired
-  across it, but later fish are listed under the tank before. Blanking the name after every damaged
-  line would cost it for the rest of the tank.
-- **Is the clock ever changed during a session?** One wrong time is caught if it puts the lines out
-  of order. But a clock that's put forward looks like a pause, even if it had been put back a few
-  lines before. So a fish that's scanned just after that can get the weight of one just before.
-- **Can the same capture be given twice?** The time that goes back is reported, but the handlings
-  are listed twice, with a gain of 0. Repeated lines aren't dropped.
+None. README.md gives the limits that the owner has accepted.
 
 ## Rules that must always hold
 
@@ -48,18 +20,20 @@
 ## Other rules
 
 - A tag's code is at most 999, and its serial fits in 38 bits. Any other tag is a damaged line.
-- Tags carry no checksum, so one that's damaged into another valid tag is taken for another fish.
 - Amounts are exact to 0.001 g or mm. A finer one is a damaged line, and is never rounded.
 - A reading of zero or less is an empty device. Like an unsettled one, it's skipped, and doesn't
   end a pause.
 - A fish gets its first weight. A second is uncertain, even if it's the same number, and so is a
   weight after the length, and any length after either of those.
-- A weight is a repeat if it's exactly the amount of the measurement before it, in whatever unit,
-  that was a weight too, and another fish's scan or a damaged line came between them, but no tank
-  line or pause. The first weight stays put. The repeat and the rest of its turn are uncertain, and
-  name the fish before too. Damage or several scans, if there were any, are still the reason given.
-- A turn ends when a measurement is directly followed by a new fish's scan or a damaged line. "The
-  fish before" are those of the last turn alone, even if one weight is repeated over several turns.
+- A turn ends when a measurement is directly followed by a new fish's scan or a damaged line.
+- If a turn ends on a weight, and the next measurement is a weight of exactly the same amount, in
+  whatever unit and with no tank line or pause between, that's a repeat. The first weight stays put.
+  The repeat and the rest of its turn are uncertain, and also name the fish of the one turn before.
+  Where damage or several scans already make them uncertain, they keep that reason.
+- The turn after a repeat begins like any other, even for the fish that may have been on the scale.
+  After scan A, weight, scan B, the same weight, scan A, a different weight goes to A.
+- A fish that comes straight back is uncertain until another has had a turn. One whose scan was
+  missed or garbled doesn't count, and nor does one that was scanned together with it.
 - A damaged line may have been only noise, so it doesn't let a fish that may still be in hand begin
   again. After scan A, weight, damaged line, length, scan A, the next weight is uncertain.
 - A fish that's scanned and gets no measurement still has a record, with empty cells.

@@ -48,6 +48,21 @@ The report gives line numbers. To settle a doubt, edit a copy of the capture and
 `#` before a stray line, or add a missed scan with the same time as its weight. If two fish really
 did weigh the same, repeat the tank line before the second one's scan.
 
+## Limits
+
+- Only the formats above are read, and a tank change needs its `TANK` line.
+- One fish is handled at a time, so a crew that scans one fish ahead can get wrong records. A scan
+  on release casts doubt on the next fish, and a fish that comes straight back is uncertain.
+- A weight is never given or refused because of a fish's history. If one fish isn't weighed and the
+  next isn't scanned, they look like one handling.
+- A repeated weight isn't noticed if it differs at all, or comes after a length.
+- A line with only a time is skipped, a tag that's cut or damaged into another valid tag is another
+  fish, and a clock that's put forward is a pause.
+- `TNAK 4` and a capture that's given twice are reported, and you have to correct them. Until then,
+  fish stay under the tank before, or are listed twice.
+- A tank line that's hidden in a comment or a name can't be noticed unless it's in capitals and
+  joined to the text before, as in `# doneTANK R2`. A name like `FISHTANK 2` is reported as one too.
+
 ## What's proved, and what's tested
 
 **Tags.** Proved for every text: a tag's decimal and hexadecimal spellings both read as that tag,
@@ -61,7 +76,7 @@ and nothing else does. That a printed tag reads back as itself is only tested.
   goes back may turn one pause into damage.
 - Nothing is paired across a line that has "tank" in it, in upper or lower case and with no `#`
   before it, however damaged the rest is. Nor across a comment in which `TANK` and a name directly
-  follow other text, as in `# doneTANK R2`.
+  follow anything but white space or `#`, as in `# doneTANK R2`.
 - Nothing is paired across a line that couldn't be read, such as `TNAK 4`.
 
 Only tested: which device a line is from, what it reads as (its time, number and unit, or a tank's
@@ -79,8 +94,8 @@ into a comment or an empty line can't always be noticed.
   pause came between. Nor does a later measurement go to a record that began before that repeat.
 - A fish gets no second weight or length, even if it's scanned again, until another fish has been
   scanned or there's a tank change or a pause.
-- After two fish are mixed up, scanning either again gets it no measurement, until a third is
-  scanned after a measurement, or there's a tank change or a pause. A damaged line doesn't end that.
+- After two fish are scanned together, scanning either again gets it no measurement, until a third
+  is scanned after a measurement, or there's a tank change or a pause. Damage doesn't end that.
 - A length that's the next measurement after a weight goes to that weight's record or to none,
   unless a tank change or a pause came between.
 - A fish that's scanned, weighed and measured in that order gets exactly one record, with both
