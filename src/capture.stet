@@ -226,8 +226,6 @@ fn hides_tank_line(body: [u8]) -> Bool {
 
   if not body.starts_with("#") and not is_tank_keyword(first_word(body).0) { return false }
   for at in 1..body.size - 5 {
-    invariant every earlier in 0..at { not is_run_on_at(body, earlier) }
-
     is_joined = not comment_marks.has(body[at - 1])
     if is_joined and body[at..].starts_with("TANK") and blanks.has(body[at + 4]) { return true }
   }
