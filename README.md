@@ -36,7 +36,7 @@ A fish is scanned, weighed and then measured. A tank line, or a pause of over tw
 | The lines | The result |
 |-|-|
 | scan A, scan A, weight, length | One record for A |
-| scan A, weight, scan B, weight | A record for each, with no length |
+| scan A, weight, scan B, a different weight | A record for each, with no length |
 | scan A, scan B, weight | Uncertain: it's A's or B's |
 | scan A, weight, scan B, length | A has its weight. The length is A's or B's |
 | scan A, weight, scan B, the same weight | A has its weight, and may still be on the scale. The second is A's or B's, and so is all that's measured before the next fish |

@@ -122,7 +122,7 @@ pub fn pair(events: [Event]) -> Pairing {
   }
 
   // A weight that only repeats the one before it goes to no fish. Nor does any later measurement
-  // go to a fish that was scanned before it.
+  // go to a record that began before it.
   claim every handling in result.handlings {
     every repeat in handling.scan..events.size {
       if repeats_weight(events, repeat) {
