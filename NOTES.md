@@ -9,13 +9,16 @@ None. README.md gives the limits that the owner has accepted.
 1. A tag is the same fish whether a reader prints it in decimal or in hexadecimal, and two
    different tags are never the same fish.
 2. A measurement belongs to at most one fish.
-3. A measurement is never paired with a scan across a tank change.
+3. A measurement is never paired with a scan across a tank change, even by a decision.
 4. A weight that could belong to either of two fish is left unassigned, including one that only
-   repeats the weight just before it.
-5. No measurement is lost: it's in a fish's history, or on the uncertain list.
+   repeats the weight just before it. Only a decision can assign it.
+5. No measurement is lost: it's in exactly one fish's history, on the uncertain list, or listed as
+   discarded.
 6. A fish that's scanned, weighed and measured in the usual way gets one record with both numbers,
    even if it was scanned twice before it was weighed, or comes back to the bench after another.
-   The one exception is a weight that repeats the one just before it, as in rule 4.
+   The exceptions are a weight that repeats the one just before it, as in rule 4, and a decision.
+7. A decision moves only the measurement that it names. Every other stays in its record, or on the
+   uncertain list with its reason.
 
 ## Other rules
 
@@ -52,10 +55,24 @@ None. README.md gives the limits that the owner has accepted.
   Either of the two times may be the wrong one, so a silence just before or after them counts as
   damage and not as a pause.
 - A byte-order mark at the start of any line is ignored, since joined files may each have one.
-- Histories are sorted by tag and then by time. A record's time and line are its first scan's.
+- Histories are sorted by tag, then by time and then by line. A record's time and line are its first
+  scan's, unless a decision started it.
 - A gain is since the fish's last measurement of that kind. Its rate is per calendar day, rounded
   to three places, and there's none within one day.
 - An uncertain measurement names at most the last four fish that were scanned, and gives the line
   where any others begin.
 - CSV is meant for a spreadsheet. It has a byte-order mark, and a `'` before each tag, and before a
   tank's name that would be run as a formula or changed into a number.
+- A decision's time has to match to the millisecond. The lists show whole seconds, so the worksheet
+  adds the fraction where there is one.
+- `discard` is in lower case. A line of decisions with a carriage return inside it can't be read,
+  even if that's in a comment, since it may hide a decision.
+- A decision with a tag that's never scanned still takes its measurement, so that the other
+  decisions are judged as they will be once it's corrected.
+- If two decisions give one record the same kind of measurement, the wrong one is the one whose
+  measurement is later in the capture.
+- Wrong decisions are named in the order of their lines, with one reason each. The capture's damaged
+  lines aren't named on that run.
+- For a decision's record and the worksheet's `last`, "before", "after" and "last" go by the
+  capture's lines, even where the clock went back.
+- `--csv settled` needs no `--settle`. With nothing uncertain, the worksheet is empty.
