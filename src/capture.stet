@@ -16,10 +16,16 @@ pub type Event =
   | pause               // The bench was quiet for too long for a fish to be in hand still.
   | damage              // Something is missing here, and it may have been any fish's scan.
 
-// These two are for a position that the pairing gave as a scan's or as a measurement's.
-pub fn Event.as_scan(self) -> Scan {
-  :scan(scan) = self else panic("the event is a scan")
-  scan
+// Where and when a scan or a measurement came.
+pub data Stamp { line: Int, at: Moment }
+
+// These two are for a position that the pairing gave as a record's start or as a measurement's.
+pub fn Event.stamp(self) -> Stamp {
+  match self {
+    :scan(scan) => Stamp { line: scan.line, at: scan.at }
+    :measurement(measurement) => Stamp { line: measurement.line, at: measurement.at }
+    :tank_change(_) | :pause | :damage => panic("the event is a scan or a measurement")
+  }
 }
 
 pub fn Event.as_measurement(self) -> Measurement {

@@ -2,7 +2,7 @@
 part growth_terms
 
 import time
-import ./capture { Event, Scan }
+import ./capture { Event, Stamp }
 import ./devices { Amount }
 import ./pairing { Handling }
 import ./tags { Tag }
@@ -11,7 +11,7 @@ import ./tags { Tag }
 pub data Gain { amount: Amount, per_day: Amount? }
 
 pub data Point { amount: Amount, gain: Gain? }
-pub data Record { scan: Scan, tank: Text?, weight: Point?, length: Point? }
+pub data Record { start: Stamp, tank: Text?, weight: Point?, length: Point? }
 pub data History { tag: Tag, records: List<Record> }
 
 pub fn by_fish_and_time(events: [Event], handlings: [Handling]) -> List<Handling> {
@@ -20,7 +20,7 @@ pub fn by_fish_and_time(events: [Event], handlings: [Handling]) -> List<Handling
     every i in 0..j { result[i].tag <= later.tag }
   }
 
-  handlings.sorted_by(handling => (handling.tag, events[handling.scan].as_scan().at))
+  handlings.sorted_by(handling => (handling.tag, events[handling.start].stamp().at, handling.start))
 }
 
 // Returns the histories in order of their tags, each with its records in order of time.
@@ -55,11 +55,11 @@ fn records(events: [Event], handlings: [Handling]) -> List<Record> {
 
   var weights = Series {}, lengths = Series {}, all = List<Record>()
   for handling in handlings {
-    scan = events[handling.scan].as_scan()
-    date = time.date(scan.at)
+    start = events[handling.start].stamp()
+    date = time.date(start.at)
     weight = handling.weight.map(at => weights.add(date, events[at].as_measurement().amount))
     length = handling.length.map(at => lengths.add(date, events[at].as_measurement().amount))
-    all.push(Record { scan, tank: handling.tank, weight, length })
+    all.push(Record { start, tank: handling.tank, weight, length })
   }
 
   all

@@ -54,3 +54,16 @@ test "an uncertain weight is in no history" {
   expect all.size == 2
   expect all.all(history => history.records.all(record => record.weight is none))
 }
+
+test "a record may start at a measurement, and records of one time are in the order of their lines" {
+  var capture = Capture(2m)
+  for line in ["100 g", "TANK 2", "985.000000000001", "101 g"] {
+    capture.add_line("2027-01-01 08:00:00 {line}")
+  }
+
+  scanned = pairing.pair(capture.events).handlings[0]
+  started = Handling { tag: scanned.tag, tank: none, start: 0, weight: 0 }
+  records = histories(capture.events, [scanned, started])[0].records
+  expect records.map(record => record.start.line) == [1, 3]
+  expect records[1].weight?.gain == Gain { amount: 1, per_day: none }
+}

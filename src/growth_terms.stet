@@ -2,7 +2,7 @@
 part of growth
 
 // What a record says of its handling, apart from the gains.
-pub spec data Facts { tag: Tag, scan: Scan?, tank: Text?, weight: Amount?, length: Amount? }
+pub spec data Facts { tag: Tag, start: Stamp?, tank: Text?, weight: Amount?, length: Amount? }
 
 pub spec fn amount_at(events: [Event], position: Size?) -> Amount? {
   if position is some(at) and events.get(at) is some(:measurement(found)) {
@@ -12,10 +12,18 @@ pub spec fn amount_at(events: [Event], position: Size?) -> Amount? {
   }
 }
 
+spec fn stamp_at(events: [Event], position: Size) -> Stamp? {
+  match events.get(position) {
+    some(:scan(found)) => Stamp { line: found.line, at: found.at }
+    some(:measurement(found)) => Stamp { line: found.line, at: found.at }
+    else => none
+  }
+}
+
 pub spec fn handling_facts(events: [Event], handling: Handling) -> Facts {
   Facts {
     tag: handling.tag,
-    scan: if events.get(handling.scan) is some(:scan(scan)) { scan } else { none },
+    start: stamp_at(events, handling.start),
     tank: handling.tank,
     weight: amount_at(events, handling.weight),
     length: amount_at(events, handling.length),
@@ -25,7 +33,7 @@ pub spec fn handling_facts(events: [Event], handling: Handling) -> Facts {
 pub spec fn record_facts(tag: Tag, record: Record) -> Facts {
   Facts {
     tag,
-    scan: record.scan,
+    start: record.start,
     tank: record.tank,
     weight: record.weight?.amount,
     length: record.length?.amount,

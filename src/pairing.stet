@@ -5,8 +5,9 @@ import ./capture { Event, Measurement }
 import ./devices { Amount, Kind }
 import ./tags { Tag }
 
-// One time that a fish was at the bench. `scan` is its first scan there.
-pub data Handling { tag: Tag, tank: Text?, scan: Size, weight: Size? = none, length: Size? = none }
+// One time that a fish was at the bench. `start` is its first scan there. In a record that a
+// decision starts, it's the measurement that had no scan to go with.
+pub data Handling { tag: Tag, tank: Text?, start: Size, weight: Size? = none, length: Size? = none }
 
 pub table Reason  | message: Str {
   no_scan         | "no fish was scanned"
@@ -105,7 +106,7 @@ pub fn pair(events: [Event]) -> Pairing {
   // Nothing is paired across a tank change or a pause.
   claim every handling in result.handlings {
     every gap, event in events {
-      if event is :tank_change(_) | :pause and gap > handling.scan {
+      if event is :tank_change(_) | :pause and gap > handling.start {
         every later in gap..events.size { not owns(handling, later) }
       }
     }
@@ -124,7 +125,7 @@ pub fn pair(events: [Event]) -> Pairing {
   // A weight that only repeats the one before it goes to no fish. Nor does any later measurement
   // go to a record that began before it.
   claim every handling in result.handlings {
-    every repeat in handling.scan..events.size {
+    every repeat in handling.start..events.size {
       if repeats_weight(events, repeat) {
         every later in repeat..events.size { not owns(handling, later) }
       }
@@ -134,12 +135,12 @@ pub fn pair(events: [Event]) -> Pairing {
   // Scanning a fish again can't get it a second weight or length, until another fish has been
   // scanned or there has been a tank change or a pause.
   claim every handling in result.handlings {
-    if last_scanned(events, handling.scan) == some(handling.tag) { is_unmeasured(handling) }
+    if last_scanned(events, handling.start) == some(handling.tag) { is_unmeasured(handling) }
   }
 
   // Nor can scanning any fish that may still be in hand, whatever lines were damaged.
   claim every handling in result.handlings {
-    if may_be_in_hand(events, handling.tag, handling.scan) { is_unmeasured(handling) }
+    if may_be_in_hand(events, handling.tag, handling.start) { is_unmeasured(handling) }
   }
 
   // If a length is the next measurement after a weight, it goes to the record with that weight or
@@ -175,7 +176,7 @@ pub fn pair(events: [Event]) -> Pairing {
   claim are_separate(events, result.handlings)
 
   // A record has the tank of its scan, and an uncertain measurement has its own.
-  claim every handling in result.handlings { handling.tank == tank_at(events, handling.scan) }
+  claim every handling in result.handlings { handling.tank == tank_at(events, handling.start) }
   claim every entry in result.uncertain { is_listed_truly(events, entry) }
 
   var handlings = List<Handling>(), uncertain = List<Uncertain>()
@@ -215,7 +216,7 @@ pub fn pair(events: [Event]) -> Pairing {
     }
 
     invariant tank == tank_at(events, position)
-    invariant every handling in handlings { handling.tank == tank_at(events, handling.scan) }
+    invariant every handling in handlings { handling.tank == tank_at(events, handling.start) }
     invariant every entry in uncertain { is_listed_truly(events, entry) }
     invariant are_separate(events, handlings)
     invariant every handling in handlings {
@@ -223,11 +224,11 @@ pub fn pair(events: [Event]) -> Pairing {
     }
 
     invariant every handling in handlings {
-      if last_scanned(events, handling.scan) == some(handling.tag) { is_unmeasured(handling) }
+      if last_scanned(events, handling.start) == some(handling.tag) { is_unmeasured(handling) }
     }
 
     invariant every handling in handlings {
-      if may_be_in_hand(events, handling.tag, handling.scan) { is_unmeasured(handling) }
+      if may_be_in_hand(events, handling.tag, handling.start) { is_unmeasured(handling) }
     }
 
     invariant every handling in handlings {
@@ -237,7 +238,7 @@ pub fn pair(events: [Event]) -> Pairing {
     invariant if turn.progress == :scanned { not turn.has_repeat }
     invariant if turn.fish.size == 0 and not turn.has_damage { turn.unfinished_before is none }
     invariant if turn.fish.size == 1 and not turn.has_damage and turn.progress == :scanned {
-      turn.unfinished_before?.weight == weight_at(events, handlings[turn.first_handling].scan - 1)
+      turn.unfinished_before?.weight == weight_at(events, handlings[turn.first_handling].start - 1)
     }
 
     invariant every handling in handlings { takes_no_owed_length(events, handling) }
@@ -254,7 +255,7 @@ pub fn pair(events: [Event]) -> Pairing {
         turn.fish.size == 1
           and not turn.has_damage
           and turn.progress == :scanned
-          and handlings[turn.first_handling].scan == start
+          and handlings[turn.first_handling].start == start
       }
     }
 
@@ -284,7 +285,7 @@ pub fn pair(events: [Event]) -> Pairing {
         }
 
         if turn.fish.add(scan.tag) {
-          handlings.push(Handling { tag: scan.tag, tank, scan: position })
+          handlings.push(Handling { tag: scan.tag, tank, start: position })
         }
       }
       :damage => {

@@ -67,7 +67,7 @@ spec fn follows_weight(events: [Event], position: Int) -> Bool {
 }
 
 spec fn takes_no_owed_length(events: [Event], handling: Handling) -> Bool {
-  if handling.weight is none and follows_weight(events, handling.scan) { handling.length is none }
+  if handling.weight is none and follows_weight(events, handling.start) { handling.length is none }
 }
 
 // Whether no other fish can have been scanned and waiting when the event at `position` came.
@@ -78,17 +78,17 @@ spec fn bench_was_free(events: [Event], position: Int) -> Bool {
 // Whether the events from a handling's scan up to `end` are all that fish's own, and no other was
 // waiting before them.
 spec fn is_alone_until(events: [Event], handling: Handling, end: Int) -> Bool {
-  handling.scan < end <= events.size
-    and bench_was_free(events, handling.scan)
-    and every i in handling.scan..end {
+  handling.start < end <= events.size
+    and bench_was_free(events, handling.start)
+    and every i in handling.start..end {
       is_scan_of(events[i], handling.tag)
         or (handling.weight is some(weight) and weight == i and is_reading(events[i], :weight))
     }
 }
 
 spec fn is_sound(events: [Event], handling: Handling, end: Int) -> Bool {
-  handling.scan < end <= events.size
-    and is_scan_of(events[handling.scan], handling.tag)
+  handling.start < end <= events.size
+    and is_scan_of(events[handling.start], handling.tag)
     and (if handling.weight is some(at) {
       at < end and is_reading(events[at], :weight) and is_alone_until(events, handling, at)
     })
@@ -102,9 +102,9 @@ spec fn is_in_hand(events: [Event], handling: Handling, turn: Turn, position: In
     and (every tag: Tag { turn.fish.has(tag) == (tag == handling.tag) })
     and (handling.weight is none) == (turn.progress == :scanned)
     and handling.length is none
-    and last_scanned(events, handling.scan) != some(handling.tag)
-    and not may_be_in_hand(events, handling.tag, handling.scan)
-    and (if follows_weight(events, handling.scan) { turn.unfinished_before is not none })
+    and last_scanned(events, handling.start) != some(handling.tag)
+    and not may_be_in_hand(events, handling.tag, handling.start)
+    and (if follows_weight(events, handling.start) { turn.unfinished_before is not none })
 }
 
 // Whether the last event before `position`, apart from any damage, is a measurement.
@@ -178,19 +178,19 @@ spec fn is_usual_step(events: [Event], start: Int, position: Int) -> Bool {
 // Whether just one record begins in `start..=length`, and it has that scan, weight and length.
 spec fn has_one_record(handlings: [Handling], start: Int, weight: Int, length: Int) -> Bool {
   any i, handling in handlings {
-    handling.scan == start
+    handling.start == start
       and handling.weight is some(weighed)
       and weighed == weight
       and handling.length is some(measured)
       and measured == length
-      and every j, other in handlings { j == i or not (start <= other.scan <= length) }
+      and every j, other in handlings { j == i or not (start <= other.start <= length) }
   }
 }
 
 // Whether nothing has come from a handling's scan up to `end` but that fish's scans, and
 // measurements.
 spec fn is_uninterrupted(events: [Event], handling: Handling, end: Int) -> Bool {
-  end <= events.size and every i in handling.scan..end {
+  end <= events.size and every i in handling.start..end {
     is_scan_of(events[i], handling.tag) or events[i] is :measurement(_)
   }
 }
@@ -198,7 +198,8 @@ spec fn is_uninterrupted(events: [Event], handling: Handling, end: Int) -> Bool 
 spec fn are_separate(events: [Event], handlings: [Handling]) -> Bool {
   every j, later in handlings {
     every i in 0..j {
-      handlings[i].scan < later.scan and not is_uninterrupted(events, handlings[i], later.scan + 1)
+      handlings[i].start < later.start
+        and not is_uninterrupted(events, handlings[i], later.start + 1)
     }
   }
 }

@@ -77,7 +77,12 @@ fn Report.history_sheet(self) -> Sheet {
         @shows(rows[before.size + i], growth.record_facts(history.tag, history.records[i]))
       }
 
-      var row: List<Text> = [tag, clock(record.scan.at), "{record.scan.line}", record.tank else ""]
+      var row: List<Text> = [
+        tag,
+        clock(record.start.at),
+        "{record.start.line}",
+        record.tank else "",
+      ]
       row += point_cells(record.weight)
       row += point_cells(record.length)
       rows.push(row)
@@ -91,8 +96,8 @@ fn Report.history_sheet(self) -> Sheet {
 spec fn Report.shows(self, row: [Text], facts: growth.Facts) -> Bool {
   row.size == 10
     and row[0] == facts.tag.spell(@spelling)
-    and facts.scan is some(scan)
-    and row[2] == "{scan.line}"
+    and facts.start is some(start)
+    and row[2] == "{start.line}"
     and row[3] == (facts.tank else "")
     and row[4] == number(facts.weight)
     and row[7] == number(facts.length)
@@ -138,7 +143,7 @@ fn Report.candidates(self, entry: Uncertain) -> Text {
   }
 
   if handlings.size > max_named_candidates {
-    names.push("another since line {@events[handlings[0].scan].as_scan().line}")
+    names.push("another since line {@events[handlings[0].start].stamp().line}")
   }
 
   names.join(" or ")

@@ -88,7 +88,7 @@ pub proof fn nothing_is_paired_across_a_tank_line(lines: [List<u8>], max_pause: 
   claim every handling in pairing.pair(events).handlings {
     every position, event in events {
       if pairing.owns(handling, position) {
-        events[handling.scan] is :scan(scan)
+        events[handling.start] is :scan(scan)
           and event is :measurement(measurement)
           and every index, line in lines {
             if says_tank(line) { (scan.line <= index) == (measurement.line <= index) }
@@ -105,7 +105,7 @@ pub proof fn nothing_is_paired_across_an_unread_line(lines: [List<u8>], max_paus
   claim every handling in pairing.pair(events).handlings {
     every position, event in events {
       if pairing.owns(handling, position) {
-        events[handling.scan] is :scan(scan)
+        events[handling.start] is :scan(scan)
           and event is :measurement(measurement)
           and every index, line in lines {
             if scan.line <= index < measurement.line {
