@@ -171,7 +171,7 @@ fn Capture.advance_clock(edit self, now: Moment) {
 }
 
 // Returns the time that a line begins with, if it has one, and the rest of the line.
-fn split_time(line: [u8]) -> (Moment?, [u8]) {
+pub fn split_time(line: [u8]) -> (Moment?, [u8]) {
   claim if says_tank(line) { says_tank(result.1) }
 
   if line.size > 10 and line[10] is ' ' | 'T' and time.Date.parse(line[..10]) is some(date) {
