@@ -1,0 +1,119 @@
+import ./capture { Measurement, Scan }
+import ./devices { Amount }
+
+fn tag_of(letter: u8) -> Tag { Tag { code: 985, serial: letter } }
+
+// A script has a letter for each event. Capitals are scans of fish, w is a weight, l a length, | a
+// tank change, / a damaged one, _ a pause, ? damage, and > and < a pause to the next or last day.
+// Each amount is one more than its position.
+fn events_of(script: Str) -> List<Event> {
+  var at = Moment.epoch() + 48h
+  List.filled_by(script.size, line => {
+    amount = Amount.units((line + 1) * 1000)
+    at += match script[line] {
+      '>' => 24h
+      '<' => -24h
+      else => 0s
+    }
+
+    match script[line] {
+      'w' => Event.measurement(Measurement { line, at, kind: :weight, amount })
+      'l' => :measurement(Measurement { line, at, kind: :length, amount })
+      '|' => :tank_change("T{line}")
+      '/' => :tank_change(none)
+      '_' | '>' | '<' => :pause
+      '?' => :damage
+      else => :scan(Scan { line, at, tag: tag_of(script[line]) })
+    }
+  })
+}
+
+// Each decision is a position and then a fish's letter, or - to discard, as in "2A 3-".
+fn settle_script(script: Str, choices: Str) -> Settlement {
+  events = events_of(script)
+  var file = Decisions()
+  for choice in choices.words() {
+    measurement = events[choice[0] - '0'].as_measurement()
+    verdict = if choice[1] == '-' { "discard" } else { tag_of(choice[1]).spell(:hex) }
+    stamp = time.format(measurement.at).trim_suffix("Z")
+    file.add_line("{stamp} {measurement.amount} {measurement.kind.unit} = {verdict}{choice[2..]}")
+  }
+
+  settle(events, pairing.pair(events), file)
+}
+
+// Gives each record's fish and start, and then the positions of its weight and its length.
+fn records(script: Str, choices: Str) -> Text {
+  settle_script(script, choices).pairing.handlings
+    .map(handling => {
+      numbers = [handling.weight, handling.length].map(at => at.map(each => "{each}") else "-")
+      "{Char(u8(handling.tag.serial))}{handling.start}:{numbers.join("")}"
+    })
+    .join(" ")
+}
+
+fn mistakes(script: Str, choices: Str) -> List<(Int, Fault)> {
+  _ = settle_script(script, choices) catch e {
+    return e.mistakes.map(mistake => (mistake.line, mistake.fault))
+  }
+
+  []
+}
+
+test "a decision moves one measurement, and leaves the rest as they were" {
+  expect records("ABwl", "2A") == "A0:2- B1:--"
+  expect settle_script("ABwl", "2A").pairing.uncertain
+    == pairing.pair(events_of("ABwl")).uncertain[1..]
+  expect records("Awl", "1-") == "A0:-2"
+}
+
+test "an emptied record stays" { expect records("AwlB", "1B 2-") == "A0:-- B3:1-" }
+
+test "every measurement leaves its place before any joins a record" {
+  expect records("AwlBwl", each("1B 4A", "4A 1B")) == "A0:42 B3:15"
+  expect records("Awl", "1A") == "A0:12"
+}
+
+test "a measurement joins the last record before it, or else the first after" {
+  expect records("A_A_w_A", "4A") == "A0:-- A2:4- A6:--"
+  expect records("w_A_A", "0A") == "A2:0- A4:--"
+  expect records("A|w?A", "2A") == "A0:-- A4:2-"
+}
+
+test "a tank change or another date keeps it from a record, so it starts one" {
+  gap = each("|", "/", ">", "<")
+  expect records("A{gap}wl", "2A 3A") == "A0:-- A2:23"
+  expect records("lw{gap}A", "0A 1A") == "A3:-- A0:10"
+  expect records("A{gap}w{gap}l", "2A 4A") == "A0:-- A2:2- A4:-4"
+}
+
+test "a record of the same date is found past one of another date" {
+  expect records("A>A<w", "4A") == "A0:4- A2:--"
+}
+
+test "a new record and a settled measurement have the measurement's own tank" {
+  result = settle_script("A|w/l", "4- 2A")
+  expect result.pairing.handlings[1].tank == "T1"
+  expect result.settled == [
+    Settled { measurement: 2, tank: "T1", verdict: :give(tag_of('A')) },
+    Settled { measurement: 4, tank: none, verdict: :discard },
+  ]
+}
+
+test "every wrong decision is named, in the order of their lines" {
+  expect mistakes("Awlwlw", "3A 4C 5- 5- 2-? 1-")
+    == [(2, :never_scanned), (4, :no_measurement), (5, :unreadable)]
+  expect mistakes("Awlwl", "4A 3A") == [(1, :already_has), (2, :already_has)]
+}
+
+test "of two measurements for one place, the later one's decision is wrong" {
+  expect mistakes(each("A_ww", "A|ww"), "3A 2A") == [(1, :already_has)]
+}
+
+test "a full record isn't passed over for another" {
+  expect mistakes("A_Aww", "4A") == [(1, :already_has)]
+}
+
+test "a decision with a wrong tag still takes its measurement" {
+  expect mistakes("Aww", "1C 2A") == [(1, :never_scanned)]
+}
