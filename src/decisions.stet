@@ -1,7 +1,7 @@
 // Reads the file in which the owner says what becomes of a measurement.
 import ./capture { Measurement }
 import ./devices { Amount, Kind }
-import ./tags { Tag }
+import ./tags { Spelling, Tag }
 
 // What a decision knows a measurement by. Several measurements may have the same one.
 pub data Reading { at: Moment, kind: Kind, amount: Amount }
@@ -11,6 +11,13 @@ pub fn reading_of(measurement: Measurement) -> Reading {
 }
 
 pub type Verdict = give(Tag) | discard
+
+pub fn Verdict.spell(self, spelling: Spelling) -> Text {
+  match self {
+    :give(tag) => tag.spell(spelling)
+    :discard => "discard"
+  }
+}
 
 pub data Decision { line: Int, reading: Reading, verdict: Verdict }
 

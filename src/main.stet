@@ -2,12 +2,15 @@
 import cli
 import io
 import ./capture { Capture }
+import ./decisions { Decisions }
 import ./report { Report, Section }
+import ./settling { WrongDecisions }
 import ./tags { Spelling }
 
 // Pairs a hatchery's tag scans with its weights and lengths, and prints each trout's growth.
 data Options {
   file: cli.FileOrDash?,          // the capture file, or else standard input
+  settle: cli.File?,              // a file of decisions, which settle measurements by hand
   csv: Section?,                  // print one list as CSV, for a spreadsheet
   spelling: Spelling = :decimal,  // how to print tags
   max_pause: Pause = 2m,          // pair nothing across a longer silence
@@ -30,10 +33,31 @@ fn read_capture(options: Options) -> Capture {
   lines
 }
 
+fn make_report(input: Capture, options: Options) -> Report {
+  file = options.settle else return Report(input.events, options.spelling)
+  var lines = Decisions()
+  io.reader(file.path()).each_line(f: line => lines.add_line(without_marks(line)))
+  Report.with_decisions(input.events, lines, options.spelling)
+}
+
+fn refuse(wrong: WrongDecisions) -> u8 {
+  for mistake in wrong.mistakes {
+    io.print_error("trout: decision line {mistake.line}: {mistake.fault.message}")
+  }
+
+  2
+}
+
 fn main() -> u8 {
   options = cli.read<Options>("trout") catch e { return cli.report(e) }
   input = read_capture(options) catch e { return io.report(2, "trout: {e}") }
-  findings = Report(input.events, options.spelling)
+  findings = make_report(input, options) catch e {
+    return match e {
+      io.Error(reason) => io.report(2, "trout: {reason}")
+      WrongDecisions(wrong) => refuse(wrong)
+    }
+  }
+
   output = if options.csv is some(section) { findings.csv(section) } else { findings.text() }
   io.with_stdout(add => add(output)) catch e {
     return io.report(3, "trout: the output is incomplete: {e}")

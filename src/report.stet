@@ -1,23 +1,33 @@
-// Lays out the growth histories and the uncertain measurements.
+// Lays out the growth histories, the uncertain measurements and those that were settled by hand.
 import csv
 import time
 import unicode
 import ./capture { Event }
+import ./decisions { Decisions }
 import ./devices { Amount }
 import ./growth { Point }
 import ./pairing { Pairing, Uncertain }
+import ./settling { Settled, Settlement }
 import ./tags { Spelling }
 
 // After a long run of scans, naming every fish beside every weight would swamp the list.
 const max_named_candidates = 4
 
-pub type Report { events: [Event], pairing: Pairing, spelling: Spelling }
-  claim @pairing == pairing.pair(@events)
+// `settled` is none if there's no file of decisions.
+pub type Report { events: [Event], pairing: Pairing, settled: List<Settled>?, spelling: Spelling }
+  claim if @settled is none { @pairing == pairing.pair(@events) }
 
 pub fn Report.new(events: [Event], spelling: Spelling) -> Report {
-  claim result.events == events and result.spelling == spelling
+  claim result.events == events and result.spelling == spelling and result.settled is none
 
-  Report { events, pairing: pairing.pair(events), spelling }
+  Report { events, pairing: pairing.pair(events), settled: none, spelling }
+}
+
+pub fn Report.with_decisions(events: [Event], file: Decisions, spelling: Spelling) -> Report {
+  from events
+
+  Settlement { pairing: moved, settled } = settling.settle(events, pairing.pair(events), file)
+  Report { events, pairing: moved, settled, spelling }
 }
 
 // A spreadsheet would take a tag for a number, and round it, unless it's marked as a code.
@@ -51,6 +61,15 @@ const uncertain_columns: List<(Str, Content)> = [
   ("Unit", :words),
   ("Why", :words),
   ("Scanned fish", :code),
+]
+
+const settled_columns: List<(Str, Content)> = [
+  ("Time", :time),
+  ("Line", :number),
+  ("Tank", :words),
+  ("Amount", :number),
+  ("Unit", :words),
+  ("Decision", :code),
 ]
 
 fn Report.history_sheet(self) -> Sheet {
@@ -123,15 +142,20 @@ fn Report.uncertain_sheet(self) -> Sheet {
 }
 
 fn Report.uncertain_row(self, entry: Uncertain) -> List<Text> {
-  measurement = @events[entry.measurement].as_measurement()
+  var row = @measurement_cells(entry.measurement, entry.tank)
+  row.push(entry.reason.message)
+  row.push(@candidates(entry))
+  row
+}
+
+fn Report.measurement_cells(self, position: Size, tank: Text?) -> List<Text> {
+  measurement = @events[position].as_measurement()
   [
     clock(measurement.at),
     "{measurement.line}",
-    entry.tank else "",
+    tank else "",
     number(measurement.amount),
     measurement.kind.unit,
-    entry.reason.message,
-    @candidates(entry),
   ]
 }
 
@@ -147,6 +171,17 @@ fn Report.candidates(self, entry: Uncertain) -> Text {
   }
 
   names.join(" or ")
+}
+
+fn Report.settled_sheet(self) -> Sheet {
+  settled = @settled else return Sheet { columns: settled_columns, rows: [] }
+  Sheet { columns: settled_columns, rows: settled.map(entry => @settled_row(entry)) }
+}
+
+fn Report.settled_row(self, entry: Settled) -> List<Text> {
+  var row = @measurement_cells(entry.measurement, entry.tank)
+  row.push(entry.verdict.spell(@spelling))
+  row
 }
 
 fn number(amount: Amount?) -> Text {
@@ -182,12 +217,13 @@ fn Sheet.csv(self) -> Text {
   "\u{feff}" + writer.take_text()
 }
 
-pub type Section = histories | uncertain
+pub type Section = histories | uncertain | settled
 
 pub fn Report.csv(self, section: Section) -> Text {
   match section {
     :histories => @history_sheet().csv()
     :uncertain => @uncertain_sheet().csv()
+    :settled => @settled_sheet().csv()
   }
 }
 
@@ -198,5 +234,10 @@ pub fn Report.text(self) -> Text {
   text += @history_sheet().aligned()
   text += "\nUncertain measurements: {@pairing.uncertain.size.with_commas()}\n"
   text += @uncertain_sheet().aligned()
+  if @settled is some(settled) {
+    text += "\nSettled by hand: {settled.size.with_commas()}\n"
+    text += @settled_sheet().aligned()
+  }
+
   text
 }
