@@ -11,10 +11,11 @@ import ./tags { Spelling }
 data Options {
   file: cli.FileOrDash?,          // the capture file, or else standard input
   settle: cli.File?,              // a file of decisions, which settle measurements by hand
+  worksheet: Bool,                // print decisions to choose from, in place of the report
   csv: Section?,                  // print one list as CSV, for a spreadsheet
   spelling: Spelling = :decimal,  // how to print tags
   max_pause: Pause = 2m,          // pair nothing across a longer silence
-}
+} where not worksheet or csv is none, "--worksheet can't be used with --csv"
 
 type Pause = Duration where it > 0s, "must be more than 0s"
 
@@ -58,7 +59,11 @@ fn main() -> u8 {
     }
   }
 
-  output = if options.csv is some(section) { findings.csv(section) } else { findings.text() }
+  output = match options.csv {
+    some(section) => findings.csv(section)
+    none => if options.worksheet { findings.worksheet() } else { findings.text() }
+  }
+
   io.with_stdout(add => add(output)) catch e {
     return io.report(3, "trout: the output is incomplete: {e}")
   }

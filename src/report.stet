@@ -1,14 +1,16 @@
 // Lays out the growth histories, the uncertain measurements and those that were settled by hand.
+part worksheet
+
 import csv
 import time
 import unicode
 import ./capture { Event }
 import ./decisions { Decisions }
-import ./devices { Amount }
+import ./devices { Amount, Kind }
 import ./growth { Point }
 import ./pairing { Pairing, Uncertain }
 import ./settling { Settled, Settlement }
-import ./tags { Spelling }
+import ./tags { Spelling, Tag }
 
 // After a long run of scans, naming every fish beside every weight would swamp the list.
 const max_named_candidates = 4
@@ -159,13 +161,16 @@ fn Report.measurement_cells(self, position: Size, tank: Text?) -> List<Text> {
   ]
 }
 
+fn Report.named_candidates(self, entry: Uncertain) -> List<Tag> {
+  handlings = @pairing.handlings[entry.candidates_from..entry.candidates_to]
+  var named = List<Tag>()
+  for handling in handlings.last_items(max_named_candidates) { named.push_unique(handling.tag) }
+  named
+}
+
 fn Report.candidates(self, entry: Uncertain) -> Text {
   handlings = @pairing.handlings[entry.candidates_from..entry.candidates_to]
-  var names = List<Text>()
-  for handling in handlings.last_items(max_named_candidates) {
-    names.push_unique(handling.tag.spell(@spelling))
-  }
-
+  var names = @named_candidates(entry).map(tag => tag.spell(@spelling))
   if handlings.size > max_named_candidates {
     names.push("another since line {@events[handlings[0].start].stamp().line}")
   }
