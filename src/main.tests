@@ -2,7 +2,7 @@
 import csv
 import unicode
 import server/scenarios { CommandResult, run_command, start_command, write_file }
-import ./model { Model, Steps }
+import ./model { Choice, Choices, Model, Steps }
 
 const sample: [u8] = embed "../examples/capture.txt"
 const sample_report: [u8] = embed "../examples/report.txt"
@@ -102,8 +102,8 @@ test "each list as CSV" with scenarios {
 }
 
 // Returns the cells of the CSV that the command prints, with the headings first.
-fn printed_rows(section: Str, input: Str) -> List<List<Text>> {
-  rows = csv.rows(run_command("--csv {section}", input: input).stdout, ',')
+fn printed_rows(section: Str, input: Str, options: Str = "") -> List<List<Text>> {
+  rows = csv.rows(run_command("--csv {section} {options}", input: input).stdout, ',')
   rows.map(row => row.map(cell => csv.unescape_formula(cell)))
 }
 
@@ -806,4 +806,36 @@ test "the worksheet can't be CSV" with scenarios {
     expect result.exit_code == 2 and result.stdout == ""
     expect result.stderr.contains("--worksheet can't be used with --csv")
   })
+}
+
+test "decisions do what a plain model says" (steps: Steps, choices: Choices) with scenarios {
+  with_tool(() => {
+    // The wrong decisions are checked, and then taken out until the rest can be used.
+    var kept: List<Choice> = choices
+    loop {
+      var expected = Model(steps)
+      expected.settle(kept)
+      write_file("choices", expected.decisions)
+      if expected.wrong_decisions.is_empty() { return expect_settled(expected) }
+
+      result = run_command("--settle choices", input: expected.file)
+      expect result.exit_code == 2 and result.stdout == ""
+      expect result.stderr.lines().map(line => Text(line.cut_last(':').0))
+        == expected.wrong_decisions.map(line => "trout: decision line {line}")
+      for line in reverse expected.wrong_decisions { _ = kept.remove(line - 1) }
+    }
+  })
+}
+
+fn expect_settled(expected: Model) {
+  (input, options) = (expected.file, "--settle choices")
+  expect printed_rows("histories", input, options)[1..] == expected.history_rows()
+  expect printed_rows("settled", input, options)[1..] == expected.settled_rows
+
+  // What's still uncertain keeps the reason and the candidates that it had with no decisions.
+  uncertain =
+    printed_rows("uncertain", input)[1..].filter(row => expected.uncertain_rows.has(copy row[..5]))
+  expect printed_rows("uncertain", input, options)[1..] == uncertain
+  expect run_command("--worksheet {options}", input: input).stdout
+    == uncertain.map(row => expected.worksheet_block(row)).join("\n")
 }

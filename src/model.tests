@@ -27,13 +27,25 @@ type Number = Decimal(3)
 
 data Record { fish: Fish, at: Moment, line: Int, tank: Text, weight: Number?, length: Number? }
 
+// `record` is the line of the record that has it.
+data Measured { at: Moment, line: Int, tank: Text, amount: Number, unit: Text, record: Int? }
+
+// A decision about any one of the measurements. With no fish, it's discarded.
+pub data Choice { which: u8, fish: Fish? }
+pub type Choices = List<Choice> where it.size <= 12
+
 pub type Model {
   pub readonly file: Text = "",
   pub readonly damaged_lines: List<Int> = [],
 
   // Each has the columns Time, Line, Tank, Amount and Unit.
   pub readonly uncertain_rows: List<List<Text>> = [],
+  pub readonly settled_rows: List<List<Text>> = [],
+  pub readonly decisions: Text = "",
+  pub readonly wrong_decisions: List<Int> = [],
   records: List<Record> = [],
+  measured: List<Measured> = [],
+  tank_lines: List<Int> = [],
   now: Moment = Moment.from_seconds(1_800_000_000),
   line: Int = 0,
   tank: Text = "",
@@ -65,12 +77,14 @@ fn Model.take_step(edit self, step: Step) {
     :new_tank => {
       @tank = "Pond {@line}"
       @write("TANK {@tank}")
+      @tank_lines.push(@line)
       @clear_bench()
     }
     :garbled_tank => {
       @tank = ""
       @clear_bench()
       @garble("TANK:4")
+      @tank_lines.push(@line)
     }
     :garbled_line => @garble("985.1210")
     :skipped_lines => for line in ["US,+00261.0  g", "0 mm", "# TANK 9", ""] { @write(line) }
@@ -134,13 +148,97 @@ fn Model.add_measurement(edit self, letter: Str, amount: Number, unit: Str) {
 
   scanned = Fish.all.count(fish => @turn.contains(fish.letter))
   rest = @turn.bytes.filter(c => c is 'w' | 'l' | '?' | '!').utf8_lossy()
+  var record = @records.last()?.line
   if scanned == 1 and rest == "w" {
     @records[@records.size - 1].weight = amount
   } else if scanned == 1 and (rest == "wl" or (rest == "l" and not @turn_before.ends_with("w"))) {
     @records[@records.size - 1].length = amount
   } else {
     @uncertain_rows.push([stamp(@now), "{@line}", @tank, cell(amount), unit])
+    record = none
   }
+
+  @measured.push(Measured { at: @now, line: @line, tank: @tank, amount, unit, record })
+}
+
+// Writes a decision for each choice, and carries them out. No two measurements have the same time.
+pub fn Model.settle(edit self, choices: [Choice]) {
+  if @measured.is_empty() { return }
+  picked = choices.map(choice => Int(choice.which) % @measured.size)
+  for i, choice in choices {
+    one = @measured[picked[i]]
+    @decisions += "{stamp(one.at)} {one.amount} {one.unit} = {choice.fish?.hex else "discard"}\n"
+    if picked[..i].has(picked[i]) { @wrong_decisions.push(i + 1) }
+  }
+
+  for which in picked { @take_from_its_place(which) }
+  scanned = @records.map(record => record.fish)
+  for which in 0..@measured.size {
+    i = picked.find(which) else continue
+    one = @measured[which]
+    verdict = choices[i].fish?.decimal else "discard"
+    @settled_rows.push([stamp(one.at), "{one.line}", one.tank, cell(one.amount), one.unit, verdict])
+    if choices[i].fish is some(fish) and not (scanned.has(fish) and @give(which, fish)) {
+      @wrong_decisions.push(i + 1)
+    }
+  }
+
+  @wrong_decisions.sort()
+  @records.sort_by(record => record.line)
+}
+
+fn Model.take_from_its_place(edit self, which: Int) {
+  one = @measured[which]
+  @uncertain_rows.retain(row => row[1] != "{one.line}")
+  for edit record in @records {
+    if one.record == record.line and one.unit == "g" { record.weight = none }
+    if one.record == record.line and one.unit == "mm" { record.length = none }
+  }
+
+  @measured[which].record = none
+}
+
+// Returns false if the record already has one of that kind.
+fn Model.give(edit self, which: Int, fish: Fish) -> Bool {
+  one = @measured[which]
+  lines = @records
+    .filter(record => {
+      (low, high) = (min(record.line, one.line), max(record.line, one.line))
+      record.fish == fish
+        and stamp(record.at)[..10] == stamp(one.at)[..10]
+        and not @tank_lines.any(line => low < line < high)
+    })
+    .map(record => record.line)
+  line = lines.filter(each => each < one.line).max() else lines.min() else one.line
+  if lines.is_empty() {
+    @records.push(Record { fish, at: one.at, line, tank: one.tank, weight: none, length: none })
+  }
+
+  edit record = @records.first_where(each => each.line == line) else panic("it has that line")
+  if (if one.unit == "g" { record.weight } else { record.length }) is not none { return false }
+  if one.unit == "g" { record.weight = one.amount } else { record.length = one.amount }
+  @measured[which].record = line
+  true
+}
+
+// Returns the worksheet's block for a row of the uncertain list.
+pub fn Model.worksheet_block(self, row: [Text]) -> Text {
+  [at, line, tank, amount, unit, why, candidates] = row else panic("it has seven cells")
+  var block = "# Line {line}{if tank == "" { "" } else { ", {tank}" }}: {why}\n"
+  for name in candidates.split_text(" or ") {
+    fish = Fish.all.first_where(each => each.decimal == name) else continue
+    var hint = ""
+    for one in @measured.filter(each => each.line < (line.to_int() else panic("it's a number"))) {
+      record = @records.first_where(each => one.record == each.line) else continue
+      if record.fish == fish and one.unit == unit {
+        hint = " # last {cell(one.amount)} {unit} on {stamp(record.at)[..10]}"
+      }
+    }
+
+    block += "# {at} {amount} {unit} = {name}{hint}\n"
+  }
+
+  block + "# {at} {amount} {unit} = discard\n"
 }
 
 pub fn Model.history_rows(self) -> List<List<Text>> {
