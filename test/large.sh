@@ -1,5 +1,5 @@
 #!/bin/sh
-# Runs two large captures through the built program, $PROGRAM, and checks every row.
+# Runs large captures through the built program, $PROGRAM, and checks every row.
 set -eu
 
 # 20,000 fish, each handled once a month for a year, by a decimal and a hexadecimal reader in turn.
@@ -36,3 +36,51 @@ awk 'BEGIN {
 
 "$PROGRAM" crowd > out
 [ "$(grep -c 'more than one fish was scanned' out)" = 100000 ]
+
+# 20,000 decisions on the year, latest first. Each unscanned fish's numbers go to the fish before
+# it, whose own are discarded, and 800 other handlings lose their length.
+awk 'function decide(month, fish, amount, verdict,  t) {
+  t = fish * 4
+  printf "2027-%02d-01 %02d:%02d:%02d %s = %s\n", month, t / 3600, t / 60 % 60, t % 60, amount, verdict
+}
+BEGIN {
+  for (month = 12; month >= 1; month--) {
+    for (fish = 19999; fish > 0; fish -= 50) {
+      tag = sprintf("985.%012d", fish - 1)
+      decide(month, fish, (fish + month * 30) ".5 g", tag)
+      decide(month, fish, (fish + month * 10) " mm", tag)
+      decide(month, fish - 1, (fish - 1 + month * 30) ".5 g", "discard")
+      decide(month, fish - 1, (fish - 1 + month * 10) " mm", "discard")
+      if (month <= 2) decide(month, fish - 49, (fish - 49 + month * 10) " mm", "discard")
+    }
+  }
+}' > decisions
+
+"$PROGRAM" year --settle decisions > out
+grep -qx 'Growth histories: 19,600 fish, 235,200 handlings' out
+grep -qx 'Uncertain measurements: 0' out
+grep -qx 'Settled by hand: 20,000' out
+
+"$PROGRAM" year --settle decisions --csv histories | tr -d "\"'\r" | awk -F, 'NR > 1 {
+  fish = substr($1, 5) + 0
+  month = substr($2, 6, 2) + 0
+  measured = fish % 50 == 48 ? fish + 1 : fish
+  if ($5 != measured + month * 30 + 0.5) wrong++
+  if ($8 != (fish % 50 == 0 && month <= 2 ? "" : measured + month * 10)) wrong++
+} END { exit (wrong > 0 || NR != 235201) }'
+
+# Four fish have 125,000 records each on one date, and every decision matches every weight.
+awk 'BEGIN {
+  for (turn = 0; turn < 250000; turn++) {
+    printf "2027-01-01 08:00:00 985.%012d\n", turn % 2 * 2 + 1
+    printf "2027-01-01 08:00:00 985.%012d\n", turn % 2 * 2 + 2
+    print "2027-01-01 08:00:00 250 g"
+  }
+}' > alike
+awk 'BEGIN {
+  for (turn = 0; turn < 20000; turn++) printf "2027-01-01 08:00:00 250 g = 985.%012d\n", turn % 2 * 2 + 1
+}' > decisions
+
+"$PROGRAM" alike --settle decisions --worksheet > out
+[ "$(grep -c '= discard$' out)" = 230000 ]
+[ "$(grep -c '[13] # last 250 g on 2027-01-01$' out)" = 460000 ]
