@@ -144,20 +144,15 @@ fn Report.uncertain_sheet(self) -> Sheet {
 }
 
 fn Report.uncertain_row(self, entry: Uncertain) -> List<Text> {
-  var row = @measurement_cells(entry.measurement, entry.tank)
-  row.push(entry.reason.message)
-  row.push(@candidates(entry))
-  row
-}
-
-fn Report.measurement_cells(self, position: Size, tank: Text?) -> List<Text> {
-  measurement = @events[position].as_measurement()
+  measurement = @events[entry.measurement].as_measurement()
   [
     clock(measurement.at),
     "{measurement.line}",
-    tank else "",
+    entry.tank else "",
     number(measurement.amount),
     measurement.kind.unit,
+    entry.reason.message,
+    @candidates(entry),
   ]
 }
 
@@ -184,9 +179,15 @@ fn Report.settled_sheet(self) -> Sheet {
 }
 
 fn Report.settled_row(self, entry: Settled) -> List<Text> {
-  var row = @measurement_cells(entry.measurement, entry.tank)
-  row.push(entry.verdict.spell(@spelling))
-  row
+  measurement = @events[entry.measurement].as_measurement()
+  [
+    clock(measurement.at),
+    "{measurement.line}",
+    entry.tank else "",
+    number(measurement.amount),
+    measurement.kind.unit,
+    entry.verdict.spell(@spelling),
+  ]
 }
 
 fn number(amount: Amount?) -> Text {
