@@ -6,11 +6,46 @@ import ./pairing { Uncertain }
 // `named` has each decision that found a measurement, by that measurement's position.
 pub data Naming { named: Map<Size, Decision> = Map(), unmatched: List<Decision> = [] }
 
+pub spec fn is_read_as(events: [Event], position: Int, reading: Reading) -> Bool {
+  events.get(position) is some(:measurement(measurement))
+    and measurement.at == reading.at
+    and measurement.kind == reading.kind
+    and measurement.amount == reading.amount
+}
+
 pub fn name_measurements(events: [Event], uncertain: [Uncertain], all: [Decision]) -> Naming {
+  // A decision names a measurement with its own time, kind and amount.
+  claim every position, decision in result.named {
+    all.has(decision) and is_read_as(events, position, decision.reading)
+  }
+
+  // Each names one, or else is unmatched, and that's only if other decisions took all that match.
+  claim result.named.size + result.unmatched.size == all.size
+  claim every decision in all {
+    result.unmatched.has(decision) or any _, other in result.named { other == decision }
+  }
+
+  claim every decision in result.unmatched {
+    every position in 0..events.size {
+      if is_read_as(events, position, decision.reading) { result.named.has(position) }
+    }
+  }
+
   var queues = matches(events, uncertain, all), naming = Naming {}
   for decision in all {
+    invariant every reading, queue in queues { is_queue_of(events, reading, queue, naming.named) }
+    invariant every position, earlier in naming.named {
+      all.has(earlier) and is_read_as(events, position, earlier.reading)
+    }
+
+    invariant every earlier in naming.unmatched {
+      every position in 0..events.size {
+        if is_read_as(events, position, earlier.reading) { naming.named.has(position) }
+      }
+    }
+
     edit queue = queues.get(decision.reading) else panic("each decision's reading has a queue")
-    while queue.first() is some(position) and naming.named.has(position) { queue.pop_front() }
+    drop_named(edit queue, naming.named)
     match queue.first() {
       some(position) => naming.named[position] = decision
       none => naming.unmatched.push(decision)
@@ -20,8 +55,39 @@ pub fn name_measurements(events: [Event], uncertain: [Uncertain], all: [Decision
   naming
 }
 
+// Whether the queue has only measurements with that reading, and all of them that aren't yet named.
+spec fn is_queue_of(
+  events: [Event],
+  reading: Reading,
+  queue: Deque<Size>,
+  named: Map<Size, Decision>,
+) -> Bool {
+  (every position in queue { is_read_as(events, position, reading) })
+    and every position in 0..events.size {
+      if is_read_as(events, position, reading) { queue.has(position) or named.has(position) }
+    }
+}
+
+fn drop_named(edit queue: Deque<Size>, named: Map<Size, Decision>) {
+  claim every position in queue { (old queue).has(position) }
+  claim every position in old queue { queue.has(position) or named.has(position) }
+  claim if queue.first() is some(position) { not named.has(position) }
+
+  while queue.first() is some(position) and named.has(position) { queue.pop_front() }
+}
+
 // For each decision's reading, lists the uncertain measurements that have it, and then all that do.
 fn matches(events: [Event], uncertain: [Uncertain], all: [Decision]) -> Map<Reading, Deque<Size>> {
+  claim every reading, queue in result {
+    every position in queue { is_read_as(events, position, reading) }
+  }
+
+  claim every reading, queue in result {
+    every position in 0..events.size {
+      if is_read_as(events, position, reading) { queue.has(position) }
+    }
+  }
+
   var queues = Map<Reading, Deque<Size>>()
   for decision in all { queues[decision.reading] = Deque() }
   for entry in uncertain { enqueue(edit queues, events, entry.measurement) }
