@@ -3,7 +3,7 @@ part of pairing
 
 spec fn is_scan_of(event: Event, tag: Tag) -> Bool { event is :scan(scan) and scan.tag == tag }
 
-spec fn is_reading(event: Event, kind: Kind) -> Bool {
+pub spec fn is_reading(event: Event, kind: Kind) -> Bool {
   event is :measurement(measurement) and measurement.kind == kind
 }
 
@@ -49,7 +49,7 @@ spec fn last_scanned(events: [Event], end: Int) -> Tag? {
 }
 
 // The name that the last tank change before `end` gave.
-spec fn tank_at(events: [Event], end: Int) -> Text? {
+pub spec fn tank_at(events: [Event], end: Int) -> Text? {
   decreases end
 
   if end <= 0 or end > events.size { return none }
@@ -205,7 +205,7 @@ spec fn are_separate(events: [Event], handlings: [Handling]) -> Bool {
 }
 
 // How many times the event at `position` is given to a fish or listed as uncertain.
-spec fn mentions(handlings: [Handling], uncertain: [Uncertain], position: Int) -> Int {
+pub spec fn mentions(handlings: [Handling], uncertain: [Uncertain], position: Int) -> Int {
   handlings.count(handling => owns(handling, position))
     + uncertain.count(entry => entry.measurement == position)
 }

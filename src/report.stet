@@ -27,6 +27,13 @@ pub fn Report.new(events: [Event], spelling: Spelling) -> Report {
 
 pub fn Report.with_decisions(events: [Event], file: Decisions, spelling: Spelling) -> Report {
   from events
+  claim if succeeds {
+    result.events == events
+      and result.spelling == spelling
+      and result.settled is some(settled)
+      and settling.settle(events, pairing.pair(events), file)
+        == Settlement { pairing: result.pairing, settled }
+  }
 
   Settlement { pairing: moved, settled } = settling.settle(events, pairing.pair(events), file)
   Report { events, pairing: moved, settled, spelling }
@@ -174,6 +181,21 @@ fn Report.candidates(self, entry: Uncertain) -> Text {
 }
 
 fn Report.settled_sheet(self) -> Sheet {
+  // Each settled measurement has one row, with its own line, amount, unit and decision.
+  claim result.columns == settled_columns and result.rows.size == (@settled?.size else 0)
+  claim if @settled is some(entries) {
+    every i, entry in entries {
+      @events[entry.measurement] is :measurement(measurement)
+        and result.rows[i].size == 6
+        and result.rows[i][1] == "{measurement.line}"
+        and result.rows[i][2] == (entry.tank else "")
+        and result.rows[i][3] == number(measurement.amount)
+        and result.rows[i][4] == measurement.kind.unit
+        and result.rows[i][5]
+          == if entry.verdict is :give(tag) { tag.spell(@spelling) } else { "discard" }
+    }
+  }
+
   settled = @settled else return Sheet { columns: settled_columns, rows: [] }
   Sheet { columns: settled_columns, rows: settled.map(entry => @settled_row(entry)) }
 }

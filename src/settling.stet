@@ -1,9 +1,11 @@
 // Carries out the decisions on a capture that has been paired.
+part settling_terms
+
 import time
 import ./capture { Event }
 import ./decisions { Decision, Decisions, Verdict }
 import ./naming
-import ./pairing { Handling, Pairing }
+import ./pairing { Handling, Pairing, is_reading, mentions, owns, tank_at }
 import ./tags { Tag }
 
 pub table Fault  | message: Str {
@@ -24,6 +26,68 @@ pub data Settlement { pairing: Pairing, settled: List<Settled> }
 
 // Fails with every wrong decision, in the order of their lines.
 pub fn settle(events: [Event], paired: Pairing, file: Decisions) -> Settlement {
+  proved require every handling in paired.handlings { is_proper(events, handling) }
+  proved require every position, event in events {
+    if event is :measurement(_) { mentions(paired.handlings, paired.uncertain, position) == 1 }
+  }
+
+  // Each measurement is in one record, on the uncertain list or discarded.
+  claim if succeeds {
+    every position, event in events {
+      if event is :measurement(_) {
+        mentions(result.pairing.handlings, result.pairing.uncertain, position)
+            + discards(result.settled, position)
+          == 1
+      }
+    }
+  }
+
+  // Every record stays, and so does each measurement that isn't settled.
+  claim if succeeds {
+    result.pairing.handlings.size >= paired.handlings.size and every i, before in paired.handlings {
+      is_same_record(before, result.pairing.handlings[i]) and every position: Int {
+        if not is_settled(result.settled, position) {
+          owns(result.pairing.handlings[i], position) == owns(before, position)
+        }
+      }
+    }
+  }
+
+  claim if succeeds {
+    result.pairing.uncertain
+      == paired.uncertain.filter(entry => not is_settled(result.settled, entry.measurement))
+  }
+
+  // Nothing is settled without a decision that names it, and no decision is passed over.
+  claim if succeeds {
+    every entry in result.settled {
+      any decision in file.readable { carries_out(events, entry, decision) }
+    }
+  }
+
+  claim if succeeds {
+    file.unreadable_lines.is_empty()
+      and result.settled.size == file.readable.size
+      and every decision in file.readable {
+        any entry in result.settled { carries_out(events, entry, decision) }
+      }
+  }
+
+  // A measurement goes to the fish that it's given to, and is listed with its own tank.
+  claim if succeeds {
+    every entry in result.settled {
+      entry.tank == tank_at(events, entry.measurement)
+        and if entry.verdict is :give(tag) {
+          is_given(events, result.pairing.handlings, entry.measurement, tag)
+        }
+    }
+  }
+
+  // Not even a decision pairs a measurement with a scan across a tank change.
+  claim if succeeds {
+    every handling in result.pairing.handlings { is_proper(events, handling) }
+  }
+
   found = naming.name_measurements(events, paired.uncertain, file.readable)
   var mistakes = file.unreadable_lines.map(line => Mistake { line, fault: :unreadable })
   mistakes += found.unmatched.map(each => Mistake { line: each.line, fault: :no_measurement })
@@ -33,6 +97,50 @@ pub fn settle(events: [Event], paired: Pairing, file: Decisions) -> Settlement {
   var settled = List<Settled>()
   var tank: Text? = none
   for position, event in events {
+    invariant records.events == events and tank == tank_at(events, position)
+    invariant if mistakes.is_empty() {
+      file.unreadable_lines.is_empty() and found.unmatched.is_empty()
+    }
+
+    invariant every entry in settled {
+      entry.measurement < position
+        and entry.tank == tank_at(events, entry.measurement)
+        and found.named.get(entry.measurement)?.verdict == some(entry.verdict)
+    }
+
+    invariant every at, _ in found.named {
+      if at < position { is_settled(settled, at) }
+    }
+
+    invariant settled.size == found.named.keys().count(at => at < position)
+    invariant records.handlings.size >= paired.handlings.size
+    invariant every i, before in paired.handlings {
+      is_same_record(before, records.handlings[i]) and every at: Size {
+        if not found.named.has(at) { owns(records.handlings[i], at) == owns(before, at) }
+      }
+    }
+
+    invariant if mistakes.is_empty() {
+      every at: Size {
+        owners(records.handlings, at) + discards(settled, at)
+          == if not found.named.has(at) {
+            owners(paired.handlings, at)
+          } else if at < position {
+            1
+          } else {
+            0
+          }
+      }
+    }
+
+    invariant if mistakes.is_empty() {
+      every entry in settled {
+        if entry.verdict is :give(tag) {
+          is_given(events, records.handlings, entry.measurement, tag)
+        }
+      }
+    }
+
     if event is :tank_change(name) { tank = name }
     decision = found.named.get(position) else continue
     settled.push(Settled { measurement: position, tank, verdict: decision.verdict })
@@ -70,8 +178,18 @@ type Records {
   handlings: List<Handling>,
   by_visit: Map<Visit, List<Size>>,  // Each list of handlings is in capture order.
 }
+  claim @stretches.size == @events.size and are_stretches(@events, @stretches)
+  claim every handling in @handlings { is_proper(@events, handling) }
+  claim every visit, own in @by_visit {
+    every index in own {
+      index < @handlings.size and belongs_to(@events, @stretches, @handlings[index], visit)
+    }
+  }
 
 fn Records.new(events: [Event], take handlings: List<Handling>) -> Records {
+  proved require every handling in handlings { is_proper(events, handling) }
+  claim result.events == events and result.handlings == old handlings
+
   stretches = stretches_of(events)
   var by_visit = Map<Visit, List<Size>>()
   for index, handling in handlings {
@@ -84,6 +202,8 @@ fn Records.new(events: [Event], take handlings: List<Handling>) -> Records {
 
 // For each event, returns the position of the last tank change up to it, or else 0.
 fn stretches_of(events: [Event]) -> List<Size> {
+  claim result.size == events.size and are_stretches(events, result)
+
   var stretches = List<Size>(), latest: Size = 0
   for position, event in events {
     if event is :tank_change(_) { latest = position }
@@ -99,6 +219,14 @@ fn visit_at(events: [Event], stretches: [Size], tag: Tag, position: Size) -> Vis
 
 // Returns the fish's record that the measurement at `position` joins, and starts one if need be.
 fn Records.record_for(edit self, tag: Tag, tank: Text?, position: Size) -> Size {
+  proved require tank == tank_at(@events, position)
+  claim @events == old @events and result < @handlings.size
+  claim @handlings == old @handlings
+    or @handlings == old @handlings + [Handling { tag, tank, start: position }]
+  claim @handlings[result].tag == tag
+    and date_at(@events, @handlings[result].start) == date_at(@events, position)
+    and share_a_tank(@events, @handlings[result].start, position)
+
   visit = visit_at(@events, @stretches, tag, position)
   if @by_visit.get(visit) is some(own) {
     earlier = own.partition_point(index => @handlings[index].start < position)
@@ -112,6 +240,20 @@ fn Records.record_for(edit self, tag: Tag, tank: Text?, position: Size) -> Size 
 
 // Returns false if the fish's record already has a measurement of that kind.
 fn Records.give(edit self, tag: Tag, tank: Text?, position: Size) -> Bool {
+  proved require tank == tank_at(@events, position)
+  claim @events == old @events and @handlings.size >= (old @handlings).size
+  claim every i, before in old @handlings {
+    is_same_record(before, @handlings[i]) and every at: Int {
+      if at != position or owns(before, at) { owns(@handlings[i], at) == owns(before, at) }
+    }
+  }
+
+  claim every at: Int {
+    owners(@handlings, at) == owners(old @handlings, at) + Int(result and at == position)
+  }
+
+  claim if result { is_given(@events, @handlings, position, tag) }
+
   index = @record_for(tag, tank, position)
   edit handling = @handlings[index]
   match @events[position].as_measurement().kind {

@@ -1,7 +1,9 @@
 // What the claims about one line and about the pairing add up to, for a whole capture file. The
 // program doesn't call any of this.
 import ./capture { Capture, Event, event_of, is_skipped, line_of, says_tank }
+import ./decisions { Decisions }
 import ./pairing { Handling }
+import ./settling
 
 // Whether the event at `cut` comes after those of the earlier lines, and before the later lines'.
 spec fn stands_for_line(events: [Event], cut: Int, line: Int) -> Bool {
@@ -98,8 +100,27 @@ pub proof fn nothing_is_paired_across_a_tank_line(lines: [List<u8>], max_pause: 
   }
 }
 
-// Nor is it paired across a line that couldn't be read, which may be a tank line that has lost its
-// word. The lines between it and its scan are all scans, measurements or skipped.
+// That holds after any decisions too, whichever side of the measurement its record starts on.
+pub fn settled_records(lines: [List<u8>], max_pause: Duration, file: Decisions) -> List<Handling> {
+  spec all = events_of(lines, max_pause)
+  claim if succeeds {
+    every handling in result {
+      every position, event in all {
+        if pairing.owns(handling, position) and all[handling.start] is :scan(scan) {
+          event is :measurement(measurement) and every index, line in lines {
+            if says_tank(line) { (scan.line <= index) == (measurement.line <= index) }
+          }
+        }
+      }
+    }
+  }
+
+  events = events_of(lines, max_pause)
+  settling.settle(events, pairing.pair(events), file).pairing.handlings
+}
+
+// Only a decision pairs it across a line that couldn't be read, which may be a tank line that has
+// lost its word. Otherwise the lines between it and its scan are scans, measurements or skipped.
 pub proof fn nothing_is_paired_across_an_unread_line(lines: [List<u8>], max_pause: Duration) {
   spec events = events_of(lines, max_pause)
   claim every handling in pairing.pair(events).handlings {

@@ -1,0 +1,77 @@
+// The terms that the claims about decisions are written in. None of this runs.
+part of settling
+
+// Whether no tank change comes between the two positions, whichever is first.
+pub spec fn share_a_tank(events: [Event], a: Int, b: Int) -> Bool {
+  every gap, event in events {
+    if event is :tank_change(_) { (a < gap) == (b < gap) }
+  }
+}
+
+// Whether a record has its own tank's name, a weight for its weight and a length for its length,
+// and neither from across a tank change.
+pub spec fn is_proper(events: [Event], handling: Handling) -> Bool {
+  handling.start < events.size
+    and handling.tank == tank_at(events, handling.start)
+    and (if handling.weight is some(at) {
+      at < events.size
+        and is_reading(events[at], :weight)
+        and share_a_tank(events, handling.start, at)
+    })
+    and (if handling.length is some(at) {
+      at < events.size
+        and is_reading(events[at], :length)
+        and share_a_tank(events, handling.start, at)
+    })
+}
+
+spec fn is_same_record(before: Handling, after: Handling) -> Bool {
+  after.tag == before.tag and after.tank == before.tank and after.start == before.start
+}
+
+spec fn is_settled(settled: [Settled], position: Int) -> Bool {
+  any entry in settled { entry.measurement == position }
+}
+
+spec fn owners(handlings: [Handling], position: Int) -> Int {
+  handlings.count(handling => owns(handling, position))
+}
+
+spec fn discards(settled: [Settled], position: Int) -> Int {
+  settled.count(entry => entry.measurement == position and entry.verdict is :discard)
+}
+
+spec fn carries_out(events: [Event], entry: Settled, decision: Decision) -> Bool {
+  naming.is_read_as(events, entry.measurement, decision.reading)
+    and entry.verdict == decision.verdict
+}
+
+spec fn date_at(events: [Event], position: Int) -> time.Date? {
+  match events.get(position) {
+    some(:scan(scan)) => time.date(scan.at)
+    some(:measurement(measurement)) => time.date(measurement.at)
+    else => none
+  }
+}
+
+// Whether the measurement at `position` is in one of that fish's records of the same date.
+spec fn is_given(events: [Event], handlings: [Handling], position: Int, tag: Tag) -> Bool {
+  any handling in handlings {
+    handling.tag == tag
+      and owns(handling, position)
+      and date_at(events, handling.start) == date_at(events, position)
+  }
+}
+
+spec fn are_stretches(events: [Event], stretches: [Size]) -> Bool {
+  stretches.size <= events.size and every position, latest in stretches {
+    latest <= position
+      and every gap in latest + 1..position + 1 { events[gap] is not :tank_change(_) }
+  }
+}
+
+spec fn belongs_to(events: [Event], stretches: [Size], handling: Handling, visit: Visit) -> Bool {
+  handling.tag == visit.tag
+    and date_at(events, handling.start) == some(visit.date)
+    and stretches.get(handling.start) == some(visit.stretch)
+}
