@@ -26,15 +26,14 @@ None. README.md gives the limits that the owner has accepted.
 - Amounts are exact to 0.001 g or mm. A finer one is a damaged line, and is never rounded.
 - A reading of zero or less is an empty device. Like an unsettled one, it's skipped, and doesn't
   end a pause.
-- A fish gets its first weight. A second is uncertain, even if it's the same number, and so is a
-  weight after the length, and any length after either of those.
+- Before any decisions, a fish gets its first weight. A second is uncertain, even if it's the same
+  number, and so is a weight after the length, and any length after either of those.
 - A turn ends when a measurement is directly followed by a new fish's scan or a damaged line.
 - If a turn ends on a weight, and the next measurement is a weight of exactly the same amount, in
   whatever unit and with no tank line or pause between, that's a repeat. The first weight stays put.
   The repeat and the rest of its turn are uncertain, and also name the fish of the one turn before.
   Where damage or several scans already make them uncertain, they keep that reason.
 - The turn after a repeat begins like any other, even for the fish that may have been on the scale.
-  After scan A, weight, scan B, the same weight, scan A, a different weight goes to A.
 - A fish that comes straight back is uncertain until another has had a turn. One whose scan was
   missed or garbled doesn't count, and nor does one that was scanned together with it.
 - A damaged line may have been only noise, so it doesn't let a fish that may still be in hand begin

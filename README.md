@@ -6,11 +6,14 @@ history, and then the measurements whose fish is uncertain. It never guesses bet
     stet build                                                # builds tmp/main
     tmp/main examples/capture.txt                             # prints examples/report.txt
     tmp/main examples/capture.txt --tags hex --max-pause 45s
-    tmp/main examples/capture.txt --csv histories             # or --csv uncertain
+    tmp/main examples/capture.txt --csv histories             # or --csv uncertain, or --csv settled
+    tmp/main examples/capture.txt --worksheet > decisions.txt # then remove a # to decide
+    tmp/main examples/capture.txt --settle decisions.txt
 
 With no file it reads standard input, so several days' captures can be joined with `cat`, oldest
 first. It exits with 0, with 1 if some lines were damaged (it names them, and still prints the
-report), with 2 for a wrong option or a file that can't be read, and with 3 if output was lost.
+report), with 2 for a wrong option, a wrong decision or a file that can't be read, and with 3 if
+output was lost.
 
 ## The capture file
 
@@ -44,9 +47,38 @@ A fish is scanned, weighed and then measured. A tank line, or a pause of over tw
 | scan A, tank line or pause, weight | Uncertain: no fish was scanned |
 | scan A, damaged line, weight | Uncertain: that line may have been another fish's scan |
 
-The report gives line numbers. To settle a doubt, edit a copy of the capture and run it again: put
-`#` before a stray line, or add a missed scan with the same time as its weight. If two fish really
-did weigh the same, repeat the tank line before the second one's scan.
+## Settling doubts
+
+`--settle FILE` reads one decision per line. Empty lines, and text from `#` on, are skipped.
+
+    2027-02-06 09:02:58 243.5 g = 985.121002345701
+    2027-02-06 09:03:30 279 mm = discard
+
+Times, amounts and tags are written as in a capture. A decision names the measurement with that time
+and amount, in any unit, even one that's already in a history. Where several match, each decision
+takes the next: the uncertain ones first, then the others, in capture order.
+
+The capture is paired as above, and every named measurement is taken from its place. An emptied
+record stays. Then, in capture order, each joins one of its fish's records with the same date and no
+tank line between, even a damaged one: the last that begins before it, or else the first after. If
+there's none, it starts a record with its own time, line and tank, which later ones can join. Gains
+use the settled histories, and the report ends with a third list, `Settled by hand`.
+
+A decision is wrong if it can't be read, no measurement is left for it to name, its tag is scanned
+nowhere in the capture, or its record already has a measurement of that kind. Then there's no
+report, and each wrong one is named as `decision line N`.
+
+`--worksheet` replaces the report with a block for each measurement that's still uncertain, and
+can't be used with `--csv`. Remove a `#` to decide. `last` is that fish's last measurement of that
+kind from an earlier line, with its record's date.
+
+    # Line 18, Raceway 2: more than one fish was scanned
+    # 2027-02-06 09:02:58 243.5 g = 985.121002345701 # last 198 g on 2027-01-07
+    # 2027-02-06 09:02:58 243.5 g = 985.121002345746
+    # 2027-02-06 09:02:58 243.5 g = discard
+
+For a second round, print the worksheet with `--settle` to another file, and add it to the end of
+your decisions.
 
 ## Limits
 
@@ -56,10 +88,14 @@ did weigh the same, repeat the tank line before the second one's scan.
 - A weight is never given or refused because of a fish's history. If one fish isn't weighed and the
   next isn't scanned, they look like one handling.
 - A repeated weight isn't noticed if it differs at all, or comes after a length.
+- After scan A, weight, scan B, the same weight, scan A, a different weight still goes to A.
+- If two of the worksheet's blocks have the same time and amount, a decision in either names the
+  first. To settle the second, decide both.
 - A line with only a time is skipped, a tag that's cut or damaged into another valid tag is another
   fish, and a clock that's put forward is a pause.
 - `TNAK 4` and a capture that's given twice are reported, and you have to correct them. Until then,
-  fish stay under the tank before, or are listed twice.
+  fish stay under the tank before, or are listed twice. A decision can reach across `TNAK 4`, as it
+  can across any damaged line that doesn't have "tank" in it.
 - A tank line that's hidden in a comment or a name can't be noticed unless it's in capitals and
   joined to the text before, as in `# doneTANK R2`. A name like `FISHTANK 2` is reported as one too.
 
@@ -77,14 +113,15 @@ and nothing else does. That a printed tag reads back as itself is only tested.
 - Nothing is paired across a line that has "tank" in it, in upper or lower case and with no `#`
   before it, however damaged the rest is. Nor across a comment in which `TANK` and a name directly
   follow anything but white space or `#`, as in `# doneTANK R2`.
-- Nothing is paired across a line that couldn't be read, such as `TNAK 4`.
+- Without a decision, nothing is paired across a line that couldn't be read, such as `TNAK 4`.
 
 Only tested: which device a line is from, what it reads as (its time, number and unit, or a tank's
 name), and which lines are skipped. So is finding pauses, times that go back and lines that have run
 together, such as `TANK BTANK C`, and not finding them where there are none. A line that's damaged
 into a comment or an empty line can't always be noticed.
 
-**Pairing.** Proved for every sequence of scans, measurements, tank changes, pauses and damage:
+**Pairing.** Proved for every sequence of scans, measurements, tank changes, pauses and damage,
+before any decisions:
 
 - Each measurement goes to exactly one record, or else once on the uncertain list.
 - Nothing is paired across a tank change, a pause, a damaged line or another fish's scan.
@@ -111,13 +148,28 @@ still has a record, and each uncertain measurement's reason and candidates. Anot
 every way for four fish to have one slip each, and finds none with another's measurement. Two more
 try every seven steps with two fish, and find that no garbled line or wrong hour settles a doubt.
 
+**Decisions.** Proved for every capture and every list of decisions that isn't refused:
+
+- Each measurement is in exactly one record, on the uncertain list or listed as discarded.
+- Each decision settles a measurement with its time, kind and amount, and no other is settled.
+- Every record stays. A measurement that isn't settled stays in its record, or on the uncertain list
+  with its reason.
+- A measurement that's given to a fish is in one of that fish's records of the same date.
+- Nothing is paired with a scan across a tank change, or across any of the "tank" lines above.
+
+Only tested: reading a decision's line, which decisions are refused and why, which of several equal
+measurements a decision takes, which record a measurement joins and when it starts one, and all of
+the worksheet.
+
 **The report.** Proved: each record is one row, with its own fish's tag, line, tank, weight and
 length, and each fish has one history. Each uncertain measurement is one row, with its own line,
-tank, amount and unit.
+tank, amount and unit. So is each settled one, with its decision too.
 
 The proofs stop at those rows. Only tested: splitting the file into lines, writing a number in
 digits, the times and their order, the gains, printing the rows as a table or as CSV, naming the
-damaged lines, and the exit code. One test runs the command on generated captures, and compares both
-lists with a plain model's. The proofs cover the runs that finish, and don't rule out a crash.
+damaged lines, and the exit code. Two tests run the command on generated captures and decisions, and
+compare the lists and the worksheet with a plain model's. The proofs cover the runs that finish, and
+don't rule out a crash.
 
-The whole capture is held in memory. 750,000 lines take about half a second and 250 MB.
+The whole capture is held in memory. 750,000 lines take about half a second and 250 MB, and under
+a second with 20,000 decisions.
