@@ -2,7 +2,10 @@
 
 ## Open questions about the spec
 
-None. README.md gives the limits that the owner has accepted.
+- Is the third of 250.4 g, 250.5 g, 250.4 g a reprint? For now it isn't, since it differs from the
+  weight just before it, which may be another fish's. It stays on the uncertain list.
+- Should an older decision still be able to give a fish a length, where that fish now has the one
+  that followed its reprint? For now it's refused until that one is discarded, because of rule 7.
 
 ## Rules that must always hold
 
@@ -11,14 +14,18 @@ None. README.md gives the limits that the owner has accepted.
 2. A measurement belongs to at most one fish.
 3. A measurement is never paired with a scan across a tank change, even by a decision.
 4. A weight that could belong to either of two fish is left unassigned, including one that only
-   repeats the weight just before it. Only a decision can assign it.
+   repeats the weight just before another fish's scan or a damaged line. Only a decision can assign
+   it.
 5. No measurement is lost: it's in exactly one fish's history, on the uncertain list, or listed as
-   discarded.
+   discarded. A reprint that no decision names counts as part of its weighing.
 6. A fish that's scanned, weighed and measured in the usual way gets one record with both numbers,
    even if it was scanned twice before it was weighed, or comes back to the bench after another.
    The exceptions are a weight that repeats the one just before it, as in rule 4, and a decision.
 7. A decision moves only the measurement that it names. Every other stays in its record, or on the
    uncertain list with its reason.
+8. A reprint never costs a fish its length.
+9. Counting a reprint with its weighing takes no measurement out of a record, and changes nothing in
+   a capture that has no reprints.
 
 ## Other rules
 
@@ -26,9 +33,15 @@ None. README.md gives the limits that the owner has accepted.
 - Amounts are exact to 0.001 g or mm. A finer one is a damaged line, and is never rounded.
 - A reading of zero or less is an empty device. Like an unsettled one, it's skipped, and doesn't
   end a pause.
-- Before any decisions, a fish gets its first weight. A second is uncertain, even if it's the same
-  number, and so is a weight after the length, and any length after either of those.
-- A turn ends when a measurement is directly followed by a new fish's scan or a damaged line.
+- Before any decisions, a fish gets its first weight. A second is uncertain unless it's a reprint,
+  and so is a weight after the length, and any length after either of those.
+- A reprint has exactly the amount of the weight just before it, with nothing between them but
+  skipped lines and scans of a fish that may still be in hand. That weight may be uncertain, for any
+  reason.
+- A turn ends when a measurement is directly followed by a new fish's scan or a damaged line. That
+  includes a reprint, so after scan A, weight, scan A, reprint, scan B, B gets its own numbers.
+- A reprint ends a silence, like any weight. So there's no pause where only leaving it out would
+  make one.
 - If a turn ends on a weight, and the next measurement is a weight of exactly the same amount, in
   whatever unit and with no tank line or pause between, that's a repeat. The first weight stays put.
   The repeat and the rest of its turn are uncertain, and also name the fish of the one turn before.
@@ -64,6 +77,8 @@ None. README.md gives the limits that the owner has accepted.
   tank's name that would be run as a formula or changed into a number.
 - A decision's time has to match to the millisecond. The lists show whole seconds, so the worksheet
   adds the fraction where there is one.
+- A decision names one line, and not a whole weighing. If it moves or discards the first, the
+  reprints still have no row. If it names a reprint, the first stays where it is.
 - `discard` is in lower case. A line of decisions with a carriage return inside it can't be read,
   even if that's in a comment, since it may hide a decision.
 - A decision with a tag that's never scanned still takes its measurement, so that the other
