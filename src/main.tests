@@ -758,11 +758,11 @@ test "the sample's worksheet settles nothing until a # is removed" with scenario
 test "the worksheet keeps a fraction of a second, so that its decisions can be used"
     with scenarios {
   with_tool(() => {
-    input = "2027-01-07 08:00:00.25 250 g\n2027-01-07 08:00:00.75 250 g"
+    input = "2027-01-07 08:00:00.25 250 g\nTANK R1\n2027-01-07 08:00:00.75 250 g"
     offer = run_settled(input, "", "--worksheet").stdout.lines()[4].trim_prefix("#")
     expect offer == " 2027-01-07 08:00:00.750 250 g = discard"
     expect run_settled(input, offer, "--csv settled").stdout
-      .ends_with("08:00:00,2,,250,g,discard\r\n")
+      .ends_with("08:00:00,3,R1,250,g,discard\r\n")
   })
 }
 

@@ -15,6 +15,7 @@ pub type Step =
   | handle(Fish)  // All three steps, so that a generated capture has plenty of good records.
   | reprint       // The scale prints its last weight again.
   | hurry(Fish)   // Another fish is weighed, this one is scanned, and the scale reprints.
+  | flap(Fish)    // All three steps, with a second scan between two reprints.
   | new_tank
   | garbled_tank
   | garbled_line
@@ -51,8 +52,9 @@ pub type Model {
   tank: Text = "",
   last_weight: Number = 250,
 
-  // The turn so far, and the one before. A fish's letter is its scan, w is a weight, l a length
-  // and ? damage. A ! comes before a weight that repeats the one which ended the turn before.
+  // The turn so far, and the one before. A fish's letter is its scan, w is a weight, r a reprint,
+  // l a length and ? damage. A ! comes before a weight that repeats the one which ended the turn
+  // before.
   turn: Text = "",
   turn_before: Text = "",
 
@@ -74,6 +76,16 @@ fn Model.take_step(edit self, step: Step) {
     :reprint => @weigh(@last_weight)
     :hurry(fish) => for each in [Step.weigh, :scan(fish), :reprint] { @take_step(each) }
     :handle(fish) => for each in [Step.scan(fish), :weigh, :measure] { @take_step(each) }
+    :flap(fish) => for each in [
+      Step.scan(fish),
+      :weigh,
+      :reprint,
+      :scan(fish),
+      :reprint,
+      :measure,
+    ] {
+      @take_step(each)
+    }
     :new_tank => {
       @tank = "Pond {@line}"
       @write("TANK {@tank}")
@@ -103,7 +115,9 @@ fn Model.write(edit self, line: Str) {
 
 fn Model.clear_bench(edit self) { (@turn_before, @turn, @undamaged_turn) = ("", "", "") }
 
-fn is_measured(turn: Str) -> Bool { turn.ends_with("w") or turn.ends_with("l") }
+fn ends_on_weight(turn: Str) -> Bool { turn.ends_with("w") or turn.ends_with("r") }
+
+fn is_measured(turn: Str) -> Bool { ends_on_weight(turn) or turn.ends_with("l") }
 
 fn Model.end_turn_if_measured(edit self) {
   if is_measured(@turn) { (@turn_before, @turn) = (@turn, "") }
@@ -134,9 +148,20 @@ fn Model.scan(edit self, fish: Fish) {
 // No two lines get the same amount from this, so one can't pass for another. It rises and falls.
 fn Model.new_amount(self) -> Number { Number.units((@line + 1) * 37 % 127 * 1250) }
 
+// Whether the turn has a weight, and since then only reprints and second scans.
+fn Model.is_still_weighing(self) -> Bool {
+  (_, some(since)) = @turn.cut_last('w') else return false
+  in_hand = @undamaged_turn.cut_last('w').0
+  since.bytes.all(c => c == 'r' or (c is 'A'..='Z' and in_hand.has(c)))
+}
+
 fn Model.weigh(edit self, amount: Number) {
+  if amount == @last_weight and @is_still_weighing() { return @add_measurement("r", amount, "g") }
   is_next_measurement = not @turn.contains("w") and not @turn.contains("l")
-  if @turn_before.ends_with("w") and is_next_measurement and amount == @last_weight { @turn += "!" }
+  if ends_on_weight(@turn_before) and is_next_measurement and amount == @last_weight {
+    @turn += "!"
+  }
+
   @last_weight = amount
   @add_measurement("w", amount, "g")
 }
@@ -149,9 +174,11 @@ fn Model.add_measurement(edit self, letter: Str, amount: Number, unit: Str) {
   scanned = Fish.all.count(fish => @turn.contains(fish.letter))
   rest = @turn.bytes.filter(c => c is 'w' | 'l' | '?' | '!').utf8_lossy()
   var record = @records.last()?.line
-  if scanned == 1 and rest == "w" {
+  if letter == "r" {
+    record = none
+  } else if scanned == 1 and rest == "w" {
     @records[@records.size - 1].weight = amount
-  } else if scanned == 1 and (rest == "wl" or (rest == "l" and not @turn_before.ends_with("w"))) {
+  } else if scanned == 1 and (rest == "wl" or (rest == "l" and not ends_on_weight(@turn_before))) {
     @records[@records.size - 1].length = amount
   } else {
     @uncertain_rows.push([stamp(@now), "{@line}", @tank, cell(amount), unit])

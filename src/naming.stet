@@ -1,7 +1,7 @@
 // Finds the measurement that each decision names.
 import ./capture { Event }
 import ./decisions { Decision, Reading, reading_of }
-import ./pairing { Uncertain }
+import ./pairing { Pairing }
 
 // `named` has each decision that found a measurement, by that measurement's position.
 pub data Naming { named: Map<Size, Decision> = Map(), unmatched: List<Decision> = [] }
@@ -13,7 +13,7 @@ pub spec fn is_read_as(events: [Event], position: Int, reading: Reading) -> Bool
     and measurement.amount == reading.amount
 }
 
-pub fn name_measurements(events: [Event], uncertain: [Uncertain], all: [Decision]) -> Naming {
+pub fn name_measurements(events: [Event], paired: Pairing, all: [Decision]) -> Naming {
   // A decision names a measurement with its own time, kind and amount.
   claim every position, decision in result.named {
     all.has(decision) and is_read_as(events, position, decision.reading)
@@ -31,7 +31,7 @@ pub fn name_measurements(events: [Event], uncertain: [Uncertain], all: [Decision
     }
   }
 
-  var queues = matches(events, uncertain, all), naming = Naming {}
+  var queues = matches(events, paired, all), naming = Naming {}
   for decision in all {
     invariant every reading, queue in queues { is_queue_of(events, reading, queue, naming.named) }
     invariant every position, earlier in naming.named {
@@ -76,8 +76,9 @@ fn drop_named(edit queue: Deque<Size>, named: Map<Size, Decision>) {
   while queue.first() is some(position) and named.has(position) { queue.pop_front() }
 }
 
-// For each decision's reading, lists the uncertain measurements that have it, and then all that do.
-fn matches(events: [Event], uncertain: [Uncertain], all: [Decision]) -> Map<Reading, Deque<Size>> {
+// For each decision's reading, lists the uncertain measurements and the reprints that have it, and
+// then all that do.
+fn matches(events: [Event], paired: Pairing, all: [Decision]) -> Map<Reading, Deque<Size>> {
   claim every reading, queue in result {
     every position in queue { is_read_as(events, position, reading) }
   }
@@ -90,7 +91,8 @@ fn matches(events: [Event], uncertain: [Uncertain], all: [Decision]) -> Map<Read
 
   var queues = Map<Reading, Deque<Size>>()
   for decision in all { queues[decision.reading] = Deque() }
-  for entry in uncertain { enqueue(edit queues, events, entry.measurement) }
+  unassigned = paired.uncertain.map(entry => entry.measurement) + paired.reprints
+  for position in unassigned.sorted() { enqueue(edit queues, events, position) }
   for position in 0..events.size { enqueue(edit queues, events, position) }
   queues
 }

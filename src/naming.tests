@@ -8,7 +8,7 @@ fn lines_named(lines: Str, readings: [Text]) -> List<Int> {
   var input = Capture(2m), file = Decisions()
   for line in lines.split(';') { input.add_line("{at} {line}") }
   for reading in readings { file.add_line("{reading} = discard") }
-  naming = name_measurements(input.events, pairing.pair(input.events).uncertain, file.readable)
+  naming = name_measurements(input.events, pairing.pair(input.events), file.readable)
 
   var found = List.filled(readings.size, 0)
   for position, decision in naming.named {
@@ -29,4 +29,9 @@ test "a decision names a measurement by its time, kind and amount, in any unit" 
 test "equal measurements are taken in turn, the uncertain ones first, until none is left" {
   lines = "985.000000000001;250 g;250 g;TANK 2;985.000000000002;250 g;250 g"
   expect lines_named(lines, List.filled(5, "{at} 250 g")) == [3, 7, 2, 6, 0]
+}
+
+test "reprints are taken among the uncertain ones, in capture order" {
+  lines = "985.000000000001;250 g;250 g;281 mm;250 g;250 g;TANK 2;250 g"
+  expect lines_named(lines, List.filled(6, "{at} 250 g")) == [3, 5, 6, 8, 2, 0]
 }

@@ -28,7 +28,12 @@ pub data Uncertain {
   candidates_to: Size,
 }
 
-pub data Pairing { handlings: List<Handling> = [], uncertain: List<Uncertain> = [] }
+// A reprint counts as part of the weighing before it, and is only kept for a decision to name.
+pub data Pairing {
+  handlings: List<Handling> = [],
+  uncertain: List<Uncertain> = [],
+  reprints: List<Size> = [],
+}
 
 // How far a turn has come through the steps: scan, weigh, measure.
 type Progress = scanned | weighed | finished
@@ -48,6 +53,13 @@ type Turn {
   has_damage: Bool = false,
   has_repeat: Bool = false,  // Its first measurement repeated the weight before.
   progress: Progress = :scanned,
+
+  // The last weight, until a length, damage or a new fish's scan comes.
+  on_scale: Amount? = none,
+}
+
+fn Turn.is_reprint(self, next: Measurement) -> Bool {
+  next.kind == :weight and @on_scale == some(next.amount)
 }
 
 fn Turn.is_repeat(self, next: Measurement) -> Bool {
@@ -179,7 +191,7 @@ pub fn pair(events: [Event]) -> Pairing {
   claim every handling in result.handlings { handling.tank == tank_at(events, handling.start) }
   claim every entry in result.uncertain { is_listed_truly(events, entry) }
 
-  var handlings = List<Handling>(), uncertain = List<Uncertain>()
+  var handlings = List<Handling>(), uncertain = List<Uncertain>(), reprints = List<Size>()
   var tank: Text? = none
   var turn = Turn { first_handling: 0 }
   for position, event in events {
@@ -282,6 +294,7 @@ pub fn pair(events: [Event]) -> Pairing {
 
           if turn.fish.is_empty() { turn.in_hand = Set() }
           turn.in_hand.add(scan.tag)
+          turn.on_scale = none
         }
 
         if turn.fish.add(scan.tag) {
@@ -291,7 +304,10 @@ pub fn pair(events: [Event]) -> Pairing {
       :damage => {
         if just_measured(events, position) is some(last) { turn = turn.next(last, handlings.size) }
         turn.has_damage = true
+        turn.on_scale = none
       }
+      // It stays among the events, so that the next fish's scan still follows a measurement.
+      :measurement(measurement) if turn.is_reprint(measurement) => reprints.push(position)
       :measurement(measurement) => {
         kind = measurement.kind
         if turn.is_repeat(measurement) { turn.has_repeat = true }
@@ -310,6 +326,7 @@ pub fn pair(events: [Event]) -> Pairing {
           }
         }
 
+        turn.on_scale = if kind == :weight { measurement.amount } else { none }
         turn.progress = if turn.progress == :scanned and kind == :weight {
           :weighed
         } else {
@@ -324,5 +341,5 @@ pub fn pair(events: [Event]) -> Pairing {
     }
   }
 
-  Pairing { handlings, uncertain }
+  Pairing { handlings, uncertain, reprints }
 }

@@ -20,8 +20,8 @@ fn events_of(script: Str) -> List<Event> {
 
 fn letter_of(handling: Handling) -> u8 { u8(handling.tag.serial) }
 
-// Returns the script with each measurement replaced by its fish's letter in lower case, or by ! if
-// it's uncertain.
+// Returns the script with each measurement replaced by its fish's letter in lower case, by ! if
+// it's uncertain, or by = if it's a reprint.
 fn owners(script: Str) -> Text {
   pairing = pair(events_of(script))
   var marked = copy script.bytes
@@ -31,6 +31,7 @@ fn owners(script: Str) -> Text {
   }
 
   for entry in pairing.uncertain { marked[entry.measurement] = '!' }
+  for position in pairing.reprints { marked[position] = '=' }
   marked.utf8_lossy()
 }
 
@@ -133,9 +134,36 @@ test "an equal weight is a repeat only if it's the next fish's first measurement
   gap = each("|", "_")
   expect owners("Aw{gap}Brl") == "Aa{gap}Bbb" and owners("AwB{gap}Brl") == "AaB{gap}Bbb"
   expect owners("AwlBrl") == "AaaBbb"
-  expect doubts(each("Awr", "AwAr")) == ["missed_scan(A)"]
-  expect doubts("AwBwr") == ["missed_scan(B)"]
+  expect doubts(each("Awr", "AwAr", "AwBwr")) == []
   expect doubts("AwBlr") == ["length_was_owed(AB)", "missed_scan(B)"]
+}
+
+test "reprints count as one weighing, even if the fish is scanned among them" {
+  script = each("Awrl", "Awrrrl", "AwArl", "AAwrAArAl")
+  expect handled(script) == "A"
+  expect owners(script) == script.replace("w", "a").replace("l", "a").replace("r", "=")
+}
+
+test "an uncertain weighing is listed once" {
+  expect owners("wrrl") == "!==!"
+  expect owners("ABwrArBrl") == "AB!=A=B=!"
+  expect owners("Awlwrl") == "Aaa!=!"
+  expect owners("Awwrl") == "Aa!=!"
+  expect owners("AwBrrBrl") == "AaB!=B=!"
+  expect owners("Aw?rrArl") == "Aa?!=A=!"
+}
+
+test "an equal weight is no reprint after anything but a scan of a fish in hand" {
+  between = each("B", "AB", "BA", "?", "A?", "|", "_")
+  expect owners("Aw{between}rl") == "Aa{between}!!"
+  expect owners("Aw|Arl") == "Aa|Aaa" and owners("Aw_Arl") == "Aa_Aaa"
+  expect owners("Awlr") == "Aaa!" and owners("AwlAr") == "AaaA!"
+}
+
+test "the next fish's turn can begin after a reprint" {
+  expect owners("AwArBwl") == "AaA=Bbb"
+  expect doubts("AwrBl") == ["length_was_owed(AB)"]
+  expect doubts("AwrBr") == ["still_on_scale(AB)"]
 }
 
 test "nothing is paired across a tank change or a pause" {
@@ -206,7 +234,8 @@ test "a fish that's still on the scale gives no other its numbers, and is named 
   // If C's first scan was garbled, its next begins a turn, in which it may get its own numbers.
   next_turn = if scans == "?" { script.find_or_end('C') } else { script.size }
   in_doubt = owners(script)[before.size + 2..max(its_own.size, next_turn)]
-  expect in_doubt.bytes.all(mark => mark is 'A'..='D' | '?' | '!')
+  expect in_doubt.bytes.all(mark => mark is 'A'..='D' | '?' | '!' | '=')
+  expect in_doubt.count("=") == script.count("rr")
 
   pairing = pair(events_of(script))
   for entry in pairing.uncertain {

@@ -88,7 +88,7 @@ pub fn settle(events: [Event], paired: Pairing, file: Decisions) -> Settlement {
     every handling in result.pairing.handlings { is_proper(events, handling) }
   }
 
-  found = naming.name_measurements(events, paired.uncertain, file.readable)
+  found = naming.name_measurements(events, paired, file.readable)
   var mistakes = file.unreadable_lines.map(line => Mistake { line, fault: :unreadable })
   mistakes += found.unmatched.map(each => Mistake { line: each.line, fault: :no_measurement })
 
@@ -157,7 +157,11 @@ pub fn settle(events: [Event], paired: Pairing, file: Decisions) -> Settlement {
   }
 
   uncertain = paired.uncertain.filter(entry => not found.named.has(entry.measurement))
-  Settlement { pairing: Pairing { handlings: take records.handlings, uncertain }, settled }
+  reprints = paired.reprints.filter(position => not found.named.has(position))
+  Settlement {
+    pairing: Pairing { handlings: take records.handlings, uncertain, reprints },
+    settled,
+  }
 }
 
 fn without(handling: Handling, named: Map<Size, Decision>) -> Handling {
