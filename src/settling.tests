@@ -5,19 +5,20 @@ fn tag_of(letter: u8) -> Tag { Tag { code: 985, serial: letter } }
 
 // A script has a letter for each event. Capitals are scans of fish, w is a weight, l a length, | a
 // tank change, / a damaged one, _ a pause, ? damage, and > and < a pause to the next or last day.
-// Each amount is one more than its position.
+// Each amount is one more than its position, but r prints the last weight again, a second later.
 fn events_of(script: Str) -> List<Event> {
-  var at = Moment.epoch() + 48h
+  var at = Moment.epoch() + 48h, amount: Amount = 0
   List.filled_by(script.size, line => {
-    amount = Amount.units((line + 1) * 1000)
+    if script[line] != 'r' { amount = Amount.units((line + 1) * 1000) }
     at += match script[line] {
       '>' => 24h
       '<' => -24h
+      'r' => 1s
       else => 0s
     }
 
     match script[line] {
-      'w' => Event.measurement(Measurement { line, at, kind: :weight, amount })
+      'w' | 'r' => Event.measurement(Measurement { line, at, kind: :weight, amount })
       'l' => :measurement(Measurement { line, at, kind: :length, amount })
       '|' => :tank_change("T{line}")
       '/' => :tank_change(none)
@@ -116,4 +117,18 @@ test "a full record isn't passed over for another" {
 
 test "a decision with a wrong tag still takes its measurement" {
   expect mistakes("Aww", "1C 2A") == [(1, :never_scanned)]
+}
+
+test "a decision names one line of a weighing, and leaves the others as they were" {
+  expect records("Awrrl", "1-") == "A0:-4"
+  expect records("Awrrl", "1- 3A") == "A0:34"
+  expect mistakes("Awrrl", "3A") == [(1, :already_has)]
+
+  pairing = settle_script("ABwrr", "2A 3-").pairing
+  expect pairing.uncertain.is_empty() and pairing.reprints == [4]
+}
+
+test "the length after a reprint has to be discarded before its fish is given another" {
+  expect mistakes("Awrll", "2- 4A") == [(2, :already_has)]
+  expect records("Awrll", "2- 3- 4A") == "A0:14"
 }
