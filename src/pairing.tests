@@ -243,3 +243,56 @@ test "a fish that's still on the scale gives no other its numbers, and is named 
     if before.size < entry.measurement < next_turn { expect candidates.has('B') }
   }
 }
+
+// Every script of seven steps that begins with a scan of A, and has a reprint.
+fn scripts_with_reprints() -> List<Text> {
+  steps = "ABCwrl?"
+  List
+    .filled_by(
+      steps.size.pow(6),
+      n => "A" + List.filled_by(6, i => steps[n / steps.size.pow(i) % steps.size]).utf8_lossy(),
+    )
+    .filter(script => owners(script).has('='))
+}
+
+// Returns the script with other steps in place of each reprint.
+fn replace_reprints(script: Str, steps: Str) -> Text {
+  marks = owners(script)
+  List
+    .filled_by(script.size, i => Text(if marks[i] == '=' { steps } else { script[i..i + 1] }))
+    .join("")
+}
+
+// Whether each measurement that has a fish in `before` has the same one in `after`.
+fn keeps_owners(before: Str, after: Str) -> Bool {
+  for at, mark in before.bytes {
+    if mark != '!' and after[at] != mark { return false }
+  }
+
+  true
+}
+
+test "a reprint costs no fish a measurement that it would have had without it" {
+  ending = each("", "l", "Awl")
+  for start in scripts_with_reprints() {
+    script = start + ending
+    (marks, without) = (owners(script).replace("=", ""), replace_reprints(script, ""))
+    expect keeps_owners(owners(without), marks)
+
+    // A reprint only makes a difference where it ends a turn that a second scan would have left
+    // open.
+    if not ["A=", "B=", "C="].any(rescan => owners(script).contains(rescan)) {
+      expect marks == owners(without) and doubts(script) == doubts(without)
+    }
+  }
+}
+
+test "a record keeps all that it would have if each reprint were a second weight" {
+  ending = each("", "l", "Awl")
+  for start in scripts_with_reprints() {
+    script = start + ending
+    uncounted = replace_reprints(script, "w")
+    expect handled(script) == handled(uncounted)
+    expect keeps_owners(owners(uncounted), owners(script))
+  }
+}
