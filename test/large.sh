@@ -31,7 +31,7 @@ grep -qx 'Uncertain measurements: 9,600' out
 # Every weight here could be any of 100,000 fish's, which mustn't take quadratic time or space.
 awk 'BEGIN {
   for (fish = 0; fish < 100000; fish++) printf "2027-01-01 08:00:00 985.%012d\n", fish
-  for (fish = 0; fish < 100000; fish++) print "2027-01-01 08:00:00 250 g"
+  for (fish = 0; fish < 100000; fish++) printf "2027-01-01 08:00:00 %d g\n", 250 + fish % 2
 }' > crowd
 
 "$PROGRAM" crowd > out
@@ -84,3 +84,24 @@ awk 'BEGIN {
 "$PROGRAM" alike --settle decisions --worksheet > out
 [ "$(grep -c '= discard$' out)" = 230000 ]
 [ "$(grep -c '[13] # last 250 g on 2027-01-01$' out)" = 460000 ]
+
+# The year again, where one weight in ten is printed twice. Only the line numbers may differ.
+awk '{ print } / g$/ && ++weights % 10 == 0 { print }' year > flapping
+for list in histories uncertain; do
+  if [ $list = histories ]; then columns=1,2,4-; else columns=1,3-; fi
+  "$PROGRAM" year --csv $list | cut -d, -f$columns > expected
+  "$PROGRAM" flapping --csv $list | cut -d, -f$columns | cmp - expected
+done
+
+# One weighing has 750,000 lines, and 20,000 decisions take its first reprints.
+awk 'BEGIN {
+  print "2027-01-01 08:00:00 985.000000000001"
+  for (line = 0; line < 750000; line++) print "2027-01-01 08:00:00 250 g"
+  print "2027-01-01 08:00:00 281 mm"
+}' > restless
+awk 'BEGIN { for (line = 0; line < 20000; line++) print "2027-01-01 08:00:00 250 g = discard" }' > decisions
+
+"$PROGRAM" restless --settle decisions > out
+grep -q '^985.000000000001 .* 250 .* 281$' out
+grep -qx 'Uncertain measurements: 0' out
+tail -n 1 out | grep -q ' 20002 .* discard$'
