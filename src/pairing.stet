@@ -107,9 +107,14 @@ fn just_measured(events: [Event], position: Size) -> Measurement? {
 }
 
 pub fn pair(events: [Event]) -> Pairing {
-  // Each measurement goes to one fish or on the uncertain list, and never to both or neither.
+  // Each measurement goes to one fish, on the uncertain list or among the reprints, and just once.
   claim every position, event in events {
-    if event is :measurement(_) { mentions(result.handlings, result.uncertain, position) == 1 }
+    if event is :measurement(_) { mentions(result, position) == 1 }
+  }
+
+  // Every reprint is counted with its weighing, and nothing else is.
+  claim every position in 0..events.size {
+    result.reprints.has(position) == reprints_weight(events, position)
   }
 
   // A fish only gets a weight or a length that followed its scan with no other fish in play.
@@ -134,12 +139,14 @@ pub fn pair(events: [Event]) -> Pairing {
     }
   }
 
-  // A weight that only repeats the one before it goes to no fish. Nor does any later measurement
-  // go to a record that began before it.
+  // A weight that only repeats the one before it goes to no fish. Unless it's a reprint, nor does
+  // any later measurement go to a record that began before it.
   claim every handling in result.handlings {
     every repeat in handling.start..events.size {
       if repeats_weight(events, repeat) {
-        every later in repeat..events.size { not owns(handling, later) }
+        not owns(handling, repeat)
+          and (reprints_weight(events, repeat)
+            or every later in repeat..events.size { not owns(handling, later) })
       }
     }
   }
@@ -155,13 +162,14 @@ pub fn pair(events: [Event]) -> Pairing {
     if may_be_in_hand(events, handling.tag, handling.start) { is_unmeasured(handling) }
   }
 
-  // If a length is the next measurement after a weight, it goes to the record with that weight or
+  // If a length is the next measurement after a weight, it goes to the record with that weighing or
   // to none, whichever fish were scanned in between.
   claim every handling in result.handlings {
     if handling.length is some(length) {
       every weight in 0..length {
         if is_reading(events[weight], :weight) and has_only_scans(events, weight + 1, length) {
-          handling.weight == some(weight)
+          handling.weight is some(first)
+            and is_one_weighing(events, handling.tag, first, weight + 1)
         }
       }
     }
@@ -174,7 +182,7 @@ pub fn pair(events: [Event]) -> Pairing {
   }
 
   // A fish that's handled in the usual way gets a record with both numbers, and no other record,
-  // with that same exception.
+  // with that same exception. It may have any number of reprints.
   claim every start: Int, weight: Int, length: Int {
     if is_usual(events, start, weight, length) and not repeats_weight(events, weight) {
       has_one_record(result.handlings, start, weight, length)
@@ -198,9 +206,19 @@ pub fn pair(events: [Event]) -> Pairing {
     invariant turn.first_handling + turn.fish.size == handlings.size
     invariant every handling in handlings { is_sound(events, handling, position) }
     invariant every i: Int {
-      mentions(handlings, uncertain, i)
+      mentions(Pairing { handlings, uncertain, reprints }, i)
         == if 0 <= i < position and events[i] is :measurement(_) { 1 } else { 0 }
     }
+
+    invariant every i: Size {
+      reprints.has(i) == (i < position and reprints_weight(events, i))
+    }
+
+    invariant every amount: Amount {
+      (turn.on_scale == some(amount)) == is_on_scale(events, amount, position)
+    }
+
+    invariant if turn.progress == :scanned { turn.on_scale is none }
 
     invariant if turn.fish.size == 0 and not turn.has_damage {
       bench_was_free(events, position)
@@ -276,6 +294,9 @@ pub fn pair(events: [Event]) -> Pairing {
         turn.fish.size == 1
           and not turn.has_damage
           and turn.progress == :weighed
+          and turn.on_scale == weight_at(events, weight)
+          and events[start] is :scan(scan)
+          and turn.fish.has(scan.tag)
           and turn.has_repeat == repeats_weight(events, weight)
       }
     }

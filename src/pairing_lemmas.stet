@@ -13,9 +13,11 @@ proof fn usual_gets_one_record(
   require every handling in pairing.handlings { is_sound(events, handling, events.size) }
   require are_separate(events, pairing.handlings)
   require every position, event in events {
-    if event is :measurement(_) {
-      mentions(pairing.handlings, pairing.uncertain, position) == 1
-    }
+    if event is :measurement(_) { mentions(pairing, position) == 1 }
+  }
+
+  require every position in 0..events.size {
+    pairing.reprints.has(position) == reprints_weight(events, position)
   }
 
   require every entry in pairing.uncertain { not is_usual_step(events, start, entry.measurement) }

@@ -31,6 +31,29 @@ spec fn repeats_weight(events: [Event], position: Int) -> Bool {
   }
 }
 
+// Whether a weight of this amount comes before `end`, with nothing since but scans of fish that may
+// still be in hand.
+spec fn is_on_scale(events: [Event], amount: Amount, end: Int) -> Bool {
+  end <= events.size and any earlier in 0..end {
+    weight_at(events, earlier) == some(amount) and every i in earlier + 1..end {
+      events[i] is :scan(scan) and may_be_in_hand(events, scan.tag, i)
+    }
+  }
+}
+
+spec fn reprints_weight(events: [Event], position: Int) -> Bool {
+  weight_at(events, position) is some(amount) and is_on_scale(events, amount, position)
+}
+
+// Whether `first..end` is a weight, and then only that fish's scans and weights of the same amount.
+spec fn is_one_weighing(events: [Event], tag: Tag, first: Int, end: Int) -> Bool {
+  0 <= first < end <= events.size
+    and is_reading(events[first], :weight)
+    and every i in first + 1..end {
+      is_scan_of(events[i], tag) or weight_at(events, i) == weight_at(events, first)
+    }
+}
+
 spec fn weight_at(events: [Event], position: Int) -> Amount? {
   some(:measurement(measurement)) = events.get(position) else return none
   if measurement.kind == :weight { measurement.amount } else { none }
@@ -82,7 +105,10 @@ spec fn is_alone_until(events: [Event], handling: Handling, end: Int) -> Bool {
     and bench_was_free(events, handling.start)
     and every i in handling.start..end {
       is_scan_of(events[i], handling.tag)
-        or (handling.weight is some(weight) and weight == i and is_reading(events[i], :weight))
+        or (handling.weight is some(weight)
+          and (weight == i or (weight < i and reprints_weight(events, i)))
+          and is_reading(events[i], :weight)
+          and weight_at(events, i) == weight_at(events, weight))
     }
 }
 
@@ -101,6 +127,7 @@ spec fn is_in_hand(events: [Event], handling: Handling, turn: Turn, position: In
   is_alone_until(events, handling, position)
     and (every tag: Tag { turn.fish.has(tag) == (tag == handling.tag) })
     and (handling.weight is none) == (turn.progress == :scanned)
+    and (if handling.weight is some(weight) { turn.on_scale == weight_at(events, weight) })
     and handling.length is none
     and last_scanned(events, handling.start) != some(handling.tag)
     and not may_be_in_hand(events, handling.tag, handling.start)
@@ -148,17 +175,16 @@ spec fn is_clean_scan(events: [Event], start: Int, end: Int) -> Bool {
     and every i in start..end { is_scan_of(events[i], scan.tag) }
 }
 
-// Whether `start..end` is a clean scan, a weight at `weight`, and any more scans of that fish.
+// Whether `start..end` is a clean scan, a weight at `weight`, and any reprints or more scans of
+// that fish.
 spec fn is_clean_weighing(events: [Event], start: Int, weight: Int, end: Int) -> Bool {
   is_clean_scan(events, start, weight)
-    and weight < end <= events.size
-    and is_reading(events[weight], :weight)
     and events[start] is :scan(scan)
-    and every i in weight + 1..end { is_scan_of(events[i], scan.tag) }
+    and is_one_weighing(events, scan.tag, weight, end)
 }
 
 // Whether a fish is scanned at `start`, weighed at `weight` and measured at `length`, with nothing
-// in between but more of its own scans.
+// in between but reprints and more of its own scans.
 spec fn is_usual(events: [Event], start: Int, weight: Int, length: Int) -> Bool {
   is_clean_weighing(events, start, weight, length)
     and length < events.size
@@ -204,8 +230,10 @@ spec fn are_separate(events: [Event], handlings: [Handling]) -> Bool {
   }
 }
 
-// How many times the event at `position` is given to a fish or listed as uncertain.
-pub spec fn mentions(handlings: [Handling], uncertain: [Uncertain], position: Int) -> Int {
-  handlings.count(handling => owns(handling, position))
-    + uncertain.count(entry => entry.measurement == position)
+// How many times the event at `position` is given to a fish, listed as uncertain or counted as a
+// reprint.
+pub spec fn mentions(pairing: Pairing, position: Int) -> Int {
+  pairing.handlings.count(handling => owns(handling, position))
+    + pairing.uncertain.count(entry => entry.measurement == position)
+    + pairing.reprints.count(reprint => reprint == position)
 }

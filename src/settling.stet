@@ -28,16 +28,14 @@ pub data Settlement { pairing: Pairing, settled: List<Settled> }
 pub fn settle(events: [Event], paired: Pairing, file: Decisions) -> Settlement {
   proved require every handling in paired.handlings { is_proper(events, handling) }
   proved require every position, event in events {
-    if event is :measurement(_) { mentions(paired.handlings, paired.uncertain, position) == 1 }
+    if event is :measurement(_) { mentions(paired, position) == 1 }
   }
 
-  // Each measurement is in one record, on the uncertain list or discarded.
+  // Each measurement is in one record, on the uncertain list, among the reprints or discarded.
   claim if succeeds {
     every position, event in events {
       if event is :measurement(_) {
-        mentions(result.pairing.handlings, result.pairing.uncertain, position)
-            + discards(result.settled, position)
-          == 1
+        mentions(result.pairing, position) + discards(result.settled, position) == 1
       }
     }
   }
@@ -56,6 +54,11 @@ pub fn settle(events: [Event], paired: Pairing, file: Decisions) -> Settlement {
   claim if succeeds {
     result.pairing.uncertain
       == paired.uncertain.filter(entry => not is_settled(result.settled, entry.measurement))
+  }
+
+  claim if succeeds {
+    result.pairing.reprints
+      == paired.reprints.filter(position => not is_settled(result.settled, position))
   }
 
   // Nothing is settled without a decision that names it, and no decision is passed over.
