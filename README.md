@@ -39,6 +39,8 @@ A fish is scanned, weighed and then measured. A tank line, or a pause of over tw
 | The lines | The result |
 |-|-|
 | scan A, scan A, weight, length | One record for A |
+| scan A, weight, the same weight, length | One record for A. The second weight is a reprint |
+| scan A, weight, a different weight, length | A has the first weight. The rest is uncertain, since a scan may have been missed |
 | scan A, weight, scan B, a different weight | A record for each, with no length |
 | scan A, scan B, weight | Uncertain: it's A's or B's |
 | scan A, weight, scan B, length | A has its weight. The length is A's or B's |
@@ -46,6 +48,11 @@ A fish is scanned, weighed and then measured. A tank line, or a pause of over tw
 | scan A, weight, length, weight | The second weight is uncertain, since a scan may have been missed |
 | scan A, tank line or pause, weight | Uncertain: no fish was scanned |
 | scan A, damaged line, weight | Uncertain: that line may have been another fish's scan |
+
+A *reprint* is a weight that the scale prints again before any length, with exactly the same amount
+in any unit. There may be several, and the fish may be scanned again among them. They count as one
+weighing, with the first line's time and number, so an uncertain one is listed once. A weight after
+another fish's scan, a damaged line, a tank line or a pause is no reprint.
 
 ## Settling doubts
 
@@ -55,8 +62,9 @@ A fish is scanned, weighed and then measured. A tank line, or a pause of over tw
     2027-02-06 09:03:30 279 mm = discard
 
 Times, amounts and tags are written as in a capture. A decision names the measurement with that time
-and amount, in any unit, even one that's already in a history. Where several match, each decision
-takes the next: the uncertain ones first, then the others, in capture order.
+and amount, in any unit, even a reprint or one that's already in a history. Where several match,
+each decision takes the next: the uncertain ones and the reprints first, then the others, in capture
+order.
 
 The capture is paired as above, and every named measurement is taken from its place. An emptied
 record stays. Then, in capture order, each joins one of its fish's records with the same date and no
@@ -88,9 +96,15 @@ your decisions.
 - A weight is never given or refused because of a fish's history. If one fish isn't weighed and the
   next isn't scanned, they look like one handling.
 - A repeated weight isn't noticed if it differs at all, or comes after a length.
+- If one fish gets no length, and the next isn't scanned and weighs exactly the same, that looks
+  like a reprint. The first fish gets the second's length.
 - After scan A, weight, scan B, the same weight, scan A, a different weight still goes to A.
 - If two of the worksheet's blocks have the same time and amount, a decision in either names the
-  first. To settle the second, decide both.
+  first. To settle the second, decide both. Likewise an earlier reprint with a block's time and
+  amount is named first, though it has no block.
+- A decision from before reprints were counted is now refused if it gives a fish another length than
+  the one after its reprint, or if that length has an uncertain twin with the same time and amount.
+  Discard the length that isn't wanted.
 - A line with only a time is skipped, a tag that's cut or damaged into another valid tag is another
   fish, and a clock that's put forward is a pause.
 - `TNAK 4` and a capture that's given twice are reported, and you have to correct them. Until then,
@@ -123,23 +137,26 @@ into a comment or an empty line can't always be noticed.
 **Pairing.** Proved for every sequence of scans, measurements, tank changes, pauses and damage,
 before any decisions:
 
-- Each measurement goes to exactly one record, or else once on the uncertain list.
+- Each measurement goes to exactly one record, or once on the uncertain list, or else is a reprint.
+- A weight is counted as a reprint exactly when it equals the weight before it, with nothing between
+  them but scans of a fish that may still be in hand.
 - Nothing is paired across a tank change, a pause, a damaged line or another fish's scan.
 - A fish gets a weight only if no other was scanned, and no line was damaged, since the last
   measurement, tank change or pause.
 - No fish gets a weight that equals the weight just before it, unless a length, a tank change or a
-  pause came between. Nor does a later measurement go to a record that began before that repeat.
+  pause came between. Unless it's a reprint, nor does a later measurement go to a record that began
+  before that repeat.
 - A fish gets no second weight or length, even if it's scanned again, until another fish has been
   scanned or there's a tank change or a pause.
 - After two fish are scanned together, scanning either again gets it no measurement, until a third
   is scanned after a measurement, or there's a tank change or a pause. Damage doesn't end that.
-- A length that's the next measurement after a weight goes to that weight's record or to none,
+- A length that's the next measurement after a weight goes to that weighing's record or to none,
   unless a tank change or a pause came between.
 - A fish that's scanned, weighed and measured in that order gets exactly one record, with both
-  numbers, however often it's scanned along the way. No other fish's scan or damaged line may come
-  among those lines, or just before them, and its weight mustn't be such a repeat. A fish that
-  comes back in the same tank is covered once another has been handled in this way, or there's been
-  a pause, but not if it comes straight back.
+  numbers, however often it's scanned or its weight is reprinted along the way. No other fish's scan
+  or damaged line may come among those lines, or just before them, and its first weight mustn't be
+  such a repeat. A fish that comes back in the same tank is covered once another has been handled in
+  this way, or there's been a pause, but not if it comes straight back.
 - A fish gets no second record while only its own scans and measurements come.
 - Each record and each uncertain measurement has the name from the last tank change.
 
@@ -147,10 +164,13 @@ Only tested: that a fish which isn't weighed still gets its length, that one wit
 still has a record, and each uncertain measurement's reason and candidates. Another test tries
 every way for four fish to have one slip each, and finds none with another's measurement. Two more
 try every seven steps with two fish, and find that no garbled line or wrong hour settles a doubt.
+That reprints cost the other fish nothing is only tested too, on every seven steps with three fish:
+each keeps what it would have if the reprints were left out, or were second weights.
 
 **Decisions.** Proved for every capture and every list of decisions that isn't refused:
 
-- Each measurement is in exactly one record, on the uncertain list or listed as discarded.
+- Each measurement is in exactly one record, on the uncertain list, listed as discarded, or a
+  reprint that isn't settled.
 - Each decision settles a measurement with its time, kind and amount, and no other is settled.
 - Every record stays. A measurement that isn't settled stays in its record, or on the uncertain list
   with its reason.
