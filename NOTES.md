@@ -6,6 +6,8 @@
   weight just before it, which may be another fish's. It stays on the uncertain list.
 - Should an older decision still be able to give a fish a length, where that fish now has the one
   that followed its reprint? For now it's refused until that one is discarded, because of rule 7.
+  The same goes for a length that's printed twice at one time, since a decision names the uncertain
+  one first.
 
 ## Rules that must always hold
 

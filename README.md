@@ -164,8 +164,8 @@ Only tested: that a fish which isn't weighed still gets its length, that one wit
 still has a record, and each uncertain measurement's reason and candidates. Another test tries
 every way for four fish to have one slip each, and finds none with another's measurement. Two more
 try every seven steps with two fish, and find that no garbled line or wrong hour settles a doubt.
-That reprints cost the other fish nothing is only tested too, on every seven steps with three fish:
-each keeps what it would have if the reprints were left out, or were second weights.
+That reprints cost the other fish nothing is only tested too, on every six steps after a scan, with
+three fish: each keeps what it would have if the reprints were left out, or were second weights.
 
 **Decisions.** Proved for every capture and every list of decisions that isn't refused:
 
