@@ -122,17 +122,17 @@ and nothing else does. That a printed tag reads back as itself is only tested.
 
 - A line that reads as a scan or a measurement reaches the pairing once, in order, and no other
   scan or measurement does. Any other line is skipped, changes the tank or is listed as damaged.
-- A line changes nothing that came before it, except that one which is reported for a time that
-  goes back may turn one pause into damage.
+- A line doesn't change how earlier lines were read. The exception is a time that goes back: it's
+  reported, and one earlier pause may then count as a damaged line.
 - Nothing is paired across a line that has "tank" in it, in upper or lower case and with no `#`
   before it, however damaged the rest is. Nor across a comment in which `TANK` and a name directly
   follow anything but white space or `#`, as in `# doneTANK R2`.
 - Without a decision, nothing is paired across a line that couldn't be read, such as `TNAK 4`.
 
-Only tested: which device a line is from, what it reads as (its time, number and unit, or a tank's
-name), and which lines are skipped. So is finding pauses, times that go back and lines that have run
-together, such as `TANK BTANK C`, and not finding them where there are none. A line that's damaged
-into a comment or an empty line can't always be noticed.
+Only tested: which device a line is from, what it reads as (its time, tag, number and unit, or a
+tank's name), and which lines are skipped. So is finding pauses, times that go back and lines that
+have run together, such as `TANK BTANK C`, and not finding them where there are none. A line that's
+damaged into a comment or an empty line can't always be noticed.
 
 **Pairing.** Proved for every sequence of scans, measurements, tank changes, pauses and damage,
 before any decisions:
@@ -144,8 +144,7 @@ before any decisions:
 - A fish gets a weight only if no other was scanned, and no line was damaged, since the last
   measurement, tank change or pause.
 - No fish gets a weight that equals the weight just before it, unless a length, a tank change or a
-  pause came between. Unless it's a reprint, nor does a later measurement go to a record that began
-  before that repeat.
+  pause came between. If that repeat isn't a reprint, the records so far get no more measurements.
 - A fish gets no second weight or length, even if it's scanned again, until another fish has been
   scanned or there's a tank change or a pause.
 - After two fish are scanned together, scanning either again gets it no measurement, until a third
@@ -153,19 +152,26 @@ before any decisions:
 - A length that's the next measurement after a weight goes to that weighing's record or to none,
   unless a tank change or a pause came between.
 - A fish that's scanned, weighed and measured in that order gets exactly one record, with both
-  numbers, however often it's scanned or its weight is reprinted along the way. No other fish's scan
-  or damaged line may come among those lines, or just before them, and its first weight mustn't be
-  such a repeat. A fish that comes back in the same tank is covered once another has been handled in
-  this way, or there's been a pause, but not if it comes straight back.
+  numbers, however often it's scanned or its weight is reprinted along the way. That holds if:
+  - nothing else comes among those lines, not even a pause;
+  - no other fish's scan or damaged line comes just before them;
+  - its first weight isn't a repeat of the weight before;
+  - it hasn't come straight back to the bench. It's enough that another fish was handled in this way
+    in between, or that there was a tank change or a pause.
 - A fish gets no second record while only its own scans and measurements come.
 - Each record and each uncertain measurement has the name from the last tank change.
 
 Only tested: that a fish which isn't weighed still gets its length, that one with no measurement
-still has a record, and each uncertain measurement's reason and candidates. Another test tries
-every way for four fish to have one slip each, and finds none with another's measurement. Two more
-try every seven steps with two fish, and find that no garbled line or wrong hour settles a doubt.
-That reprints cost the other fish nothing is only tested too, on every six steps after a scan, with
-three fish: each keeps what it would have if the reprints were left out, or were second weights.
+still has a record, and each uncertain measurement's reason and candidates. These are only tested
+too, on short captures with two to four fish:
+
+- No fish gets another's measurement when each has one common slip, such as a double scan or a
+  skipped step. That leaves out scanning the next fish early, and two fish that weigh exactly the
+  same: see Limits.
+- Adding one garbled line, or giving one line the wrong hour, settles no doubt. Garbling a real scan
+  can, since that fish is then unknown.
+- A reprint costs the other fish nothing, unless it prevents a pause by ending a silence. Then the
+  next fish's measurements may be uncertain, where the pause would have cleared the bench.
 
 **Decisions.** Proved for every capture and every list of decisions that isn't refused:
 
@@ -176,6 +182,11 @@ three fish: each keeps what it would have if the reprints were left out, or were
   with its reason.
 - A measurement that's given to a fish is in one of that fish's records of the same date.
 - Nothing is paired with a scan across a tank change, or across any of the "tank" lines above.
+
+Here a reprint counts as a measurement of its own. So a decision that names one leaves the
+weighing's first line where it is: discarding a reprint doesn't remove the weight, and giving it to
+another fish can put that weight in two histories. To move or discard a weight that's in a history
+and was reprinted at the very same time, first discard each of those reprints.
 
 Only tested: reading a decision's line, which decisions are refused and why, which of several equal
 measurements a decision takes, which record a measurement joins and when it starts one, and all of
