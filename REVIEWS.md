@@ -56,3 +56,60 @@ All were run, and they exit with 0 unless it says otherwise.
 
 The limits that the owner has already accepted are not listed again. Of those, scanning one fish
 ahead and A, weight, B, the same weight, A, another weight were run, and do as README.md says.
+
+## 2027-01-07, a second review, at 86f4a09
+
+**No bug found.** This one looked where the first didn't, and adds seven cases for the owner.
+
+### What was tried
+
+- 4,000 random captures with shuffled decisions, across midnight and a leap day, with the clock going
+  back and damaged tank lines. Given the program's pairing, the settled histories, gains, uncertain
+  lists, worksheets and the lines of the 1,174 refused files all matched a separate calculation from
+  the ticket's words. No two measurements in a capture were equal.
+- Nine lopsided captures of 750,000 lines, such as all damaged, all backwards in time, all reprints
+  and half of them scans in a row. Four had 200,000 decisions. None took more than about a second, or
+  425 MB.
+- Sixteen ways of writing a time, with those that are accepted taken through the worksheet and back.
+  The largest tags, and tags with signs or wide digits. Tank names with quotes, emoji and invisible
+  characters. Losses of weight, and rates that round to zero.
+- Repeated and empty options, odd lengths of pause, named pipes, folders, closed streams, a file's
+  name that isn't UTF-8, another time zone, and joined files of decisions.
+
+### For the owner to decide
+
+Worst first, and numbered on from the first review. A and B are scans of two fish, and lines are
+seconds apart. All were run, and all exit with 0 and print no warning.
+
+8. **A second `--settle` drops the first file.** Take A, 250.4 g, 281 mm, B, 12 g, 262 mm, where the
+   file `jan` discards the 12 g and `feb` has another decision. With `--settle jan --settle feb`,
+   only `feb` is used, and B keeps the 12 g. Many commands let the last option win, but the ticket
+   speaks of several files of decisions, README.md doesn't say so, and two captures are refused.
+   Should both be read, or the second be refused?
+9. **Joining files of decisions can hide one.** If the first file ends in a comment with no final
+   newline, `cat` gives `# January2027-01-07 08:14:25 12 g = discard`. It's skipped, and B keeps the
+   12 g. So it is after a decision that ends in the worksheet's `# last …`. The ticket says that text
+   from `#` on is skipped, but the same join in a capture is reported as run together. Should it be
+   here too? Until then, end each file with a newline.
+10. **A fish can get the numbers of the fish before, once that one has its length.**
+    - After A, 250.4 g, 281 mm, B, 281 mm, 198 g, 262 mm, B has A's 281 mm, and what seem to be its
+      own two are uncertain. Neither README.md nor NOTES.md names this, though NOTES.md speaks of a
+      length that's printed twice. Should a length that only repeats the last be uncertain?
+    - After A, 250.4 g, 281 mm, B, 250.4 g, 198 g, 262 mm, B has A's 250.4 g. An earlier ticket
+      asked for that, and README.md names it.
+11. **A drip or a bucket becomes the fish's weight.** After A, 0.1 g, 250.4 g, 281 mm, A's history has
+    0.1 g. After A, `ST,GS,+01250.4 g`, `ST,NT,+00250.4 g`, 281 mm, it has the gross 1250.4 g. The
+    other two measurements are uncertain, but nothing marks the wrong weight, and gains use it. That's
+    the rule that a fish gets its first weight. Should there be a least weight, and should a gross one
+    count?
+12. **An emptied scale doesn't show a missed scan.** After A, `US,+00250.4 g`, 0.0 g, 198 g, 262 mm, A
+    has 198 g and 262 mm, and nothing is uncertain. Yet a fish of about 250 g seems to have come and
+    gone. README.md names the limit of a fish that isn't weighed, and this goes with case 4.
+13. **A worker's note can rename the tank, and a joined file can keep the old one.** After the line
+    `Tank pump is noisy`, every later fish is in the tank `pump is noisy`. If one day's file ends in
+    `########` with no final newline and the next begins `TANK R2`, that day's fish are listed in the
+    tank before. So they are after `# done TANK R2` or `# doneTank R2`, or if the file has no tank
+    line. These follow from the rules. Should a day that begins with no tank line be reported?
+14. **A cut tag can become a new fish.** `276.098100123456` without its last two digits is read as
+    hexadecimal, so its numbers go to a fish `630.040818971188`. README.md names this limit. It can't
+    happen with codes of 400 or more, such as 985. Does the hatchery use any lower ones?
