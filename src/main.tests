@@ -999,3 +999,64 @@ test "decisions that discard reprints and give their lengths still work" with sc
     expect run_settled(input, choices) == CommandResult { stdout: "{report}\n" }
   })
 }
+
+test "a fish that flaps doesn't give the next fish its numbers" with scenarios {
+  input = """
+    TANK R1
+    2027-01-07 08:14:05 985.121002345678
+    2027-01-07 08:14:10 250.4 g
+    2027-01-07 08:14:15 250.5 g
+    2027-01-07 08:14:20 985.121002345701
+    2027-01-07 08:14:25 0.2504 kg
+    2027-01-07 08:14:30 281 mm
+    2027-01-07 08:14:35 198 g
+    2027-01-07 08:14:40 262 mm
+    2027-01-07 08:14:45 985.121002345746
+    2027-01-07 08:14:50 301.5 g
+    2027-01-07 08:14:55 290 mm
+    """
+  report = """
+    Growth histories: 3 fish, 3 handlings
+    Tag               Time                 Line  Tank  Weight g  Gain g  g/day  Length mm  Gain mm  mm/day
+    985.121002345678  2027-01-07 08:14:05     2  R1       250.4
+    985.121002345701  2027-01-07 08:14:20     5  R1
+    985.121002345746  2027-01-07 08:14:45    10  R1       301.5                       290
+
+    Uncertain measurements: 5
+    Time                 Line  Tank  Amount  Unit  Why                                        Scanned fish
+    2027-01-07 08:14:15     4  R1     250.5  g     may be of a fish that wasn't scanned       985.121002345678
+    2027-01-07 08:14:25     6  R1     250.4  g     the fish before may still be on the scale  985.121002345678 or 985.121002345701
+    2027-01-07 08:14:30     7  R1       281  mm    the fish before may still be on the scale  985.121002345678 or 985.121002345701
+    2027-01-07 08:14:35     8  R1       198  g     the fish before may still be on the scale  985.121002345678 or 985.121002345701
+    2027-01-07 08:14:40     9  R1       262  mm    the fish before may still be on the scale  985.121002345678 or 985.121002345701
+    """
+  expect_report(input, report)
+}
+
+test "an equal measurement is no repeat across a length or a tank line" with scenarios {
+  input = """
+    TANK R1
+    2027-01-07 08:14:05 985.121002345678
+    2027-01-07 08:14:10 250.4 g
+    2027-01-07 08:14:15 281 mm
+    2027-01-07 08:14:20 198 g
+    2027-01-07 08:14:25 985.121002345701
+    2027-01-07 08:14:30 250.4 g
+    2027-01-07 08:14:35 262 mm
+    TANK R2
+    2027-01-07 08:14:40 985.121002345746
+    2027-01-07 08:14:45 262 mm
+    """
+  report = """
+    Growth histories: 3 fish, 3 handlings
+    Tag               Time                 Line  Tank  Weight g  Gain g  g/day  Length mm  Gain mm  mm/day
+    985.121002345678  2027-01-07 08:14:05     2  R1       250.4                       281
+    985.121002345701  2027-01-07 08:14:25     6  R1       250.4                       262
+    985.121002345746  2027-01-07 08:14:40    10  R2                                   262
+
+    Uncertain measurements: 1
+    Time                 Line  Tank  Amount  Unit  Why                                   Scanned fish
+    2027-01-07 08:14:20     5  R1       198  g     may be of a fish that wasn't scanned  985.121002345678
+    """
+  expect_report(input, report)
+}
