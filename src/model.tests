@@ -16,6 +16,8 @@ pub type Step =
   | reprint       // The scale prints its last weight again.
   | hurry(Fish)   // Another fish is weighed, this one is scanned, and the scale reprints.
   | flap(Fish)    // All three steps, with a second scan between two reprints.
+  | recall(u8)    // The scale prints one of its last four weights again.
+  | wobble(Fish)  // Another fish has two weights, this one is scanned, and the first comes again.
   | new_tank
   | garbled_tank
   | garbled_line
@@ -53,10 +55,13 @@ pub type Model {
   last_weight: Number = 250,
 
   // The turn so far, and the one before. A fish's letter is its scan, w is a weight, r a reprint,
-  // l a length and ? damage. A ! comes before a weight that repeats the one which ended the turn
-  // before.
+  // l a length and ? damage. A ! comes before a weight that repeats one of the turn before.
   turn: Text = "",
   turn_before: Text = "",
+
+  // Each of those turns' weights that no length has followed.
+  weights: List<Number> = [],
+  weights_before: List<Number> = [],
 
   // What the turn would be if no line were damaged.
   undamaged_turn: Text = "",
@@ -74,6 +79,11 @@ fn Model.take_step(edit self, step: Step) {
     :weigh => @weigh(@new_amount())
     :measure => @add_measurement("l", @new_amount(), "mm")
     :reprint => @weigh(@last_weight)
+    :recall(back) => {
+      recent = @measured.filter(each => each.unit == "g").map(each => each.amount).reversed()
+      @weigh(recent.get(back % 4) else @last_weight)
+    }
+    :wobble(fish) => for each in [Step.weigh, :weigh, :scan(fish), :recall(1)] { @take_step(each) }
     :hurry(fish) => for each in [Step.weigh, :scan(fish), :reprint] { @take_step(each) }
     :handle(fish) => for each in [Step.scan(fish), :weigh, :measure] { @take_step(each) }
     :flap(fish) => for each in [
@@ -113,14 +123,19 @@ fn Model.write(edit self, line: Str) {
   @file += "{stamp(@now)} {line}\n"
 }
 
-fn Model.clear_bench(edit self) { (@turn_before, @turn, @undamaged_turn) = ("", "", "") }
+fn Model.clear_bench(edit self) {
+  (@turn_before, @turn, @undamaged_turn) = ("", "", "")
+  (@weights_before, @weights) = ([], [])
+}
 
 fn ends_on_weight(turn: Str) -> Bool { turn.ends_with("w") or turn.ends_with("r") }
 
 fn is_measured(turn: Str) -> Bool { ends_on_weight(turn) or turn.ends_with("l") }
 
 fn Model.end_turn_if_measured(edit self) {
-  if is_measured(@turn) { (@turn_before, @turn) = (@turn, "") }
+  if not is_measured(@turn) { return }
+  (@turn_before, @turn) = (@turn, "")
+  (@weights_before, @weights) = (@weights, [])
 }
 
 fn Model.garble(edit self, line: Str) {
@@ -146,7 +161,7 @@ fn Model.scan(edit self, fish: Fish) {
 }
 
 // No two lines get the same amount from this, so one can't pass for another. It rises and falls.
-fn Model.new_amount(self) -> Number { Number.units((@line + 1) * 37 % 127 * 1250) }
+fn Model.new_amount(self) -> Number { Number.units((@line + 1) * 37 % 251 * 1250) }
 
 // Whether the turn has a weight, and since then only reprints and second scans.
 fn Model.is_still_weighing(self) -> Bool {
@@ -158,7 +173,7 @@ fn Model.is_still_weighing(self) -> Bool {
 fn Model.weigh(edit self, amount: Number) {
   if amount == @last_weight and @is_still_weighing() { return @add_measurement("r", amount, "g") }
   is_next_measurement = not @turn.contains("w") and not @turn.contains("l")
-  if ends_on_weight(@turn_before) and is_next_measurement and amount == @last_weight {
+  if ends_on_weight(@turn_before) and is_next_measurement and @weights_before.has(amount) {
     @turn += "!"
   }
 
@@ -170,6 +185,7 @@ fn Model.add_measurement(edit self, letter: Str, amount: Number, unit: Str) {
   @write("{amount} {unit}")
   @turn += letter
   @undamaged_turn += letter
+  if letter == "l" { @weights.clear() } else { @weights.push(amount) }
 
   scanned = Fish.all.count(fish => @turn.contains(fish.letter))
   rest = @turn.bytes.filter(c => c is 'w' | 'l' | '?' | '!').utf8_lossy()

@@ -139,8 +139,8 @@ pub fn pair(events: [Event]) -> Pairing {
     }
   }
 
-  // A weight that only repeats the one before it goes to no fish. Unless it's a reprint, nor does
-  // any later measurement go to a record that began before it.
+  // A weight that only repeats one which may still be on the scale goes to no fish. Unless it's a
+  // reprint, nor does any later measurement go to a record that began before it.
   claim every handling in result.handlings {
     every repeat in handling.start..events.size {
       if repeats_weight(events, repeat) {
@@ -176,7 +176,7 @@ pub fn pair(events: [Event]) -> Pairing {
   }
 
   // Scanning, weighing and measuring in the usual way leaves nothing uncertain, unless the weight
-  // repeats the one before.
+  // is such a repeat.
   claim every entry in result.uncertain {
     every start: Int { not is_usual_step(events, start, entry.measurement) }
   }

@@ -21,13 +21,38 @@ spec fn has_only_scans(events: [Event], start: Int, end: Int) -> Bool {
   0 <= start and end <= events.size and every i in start..end { events[i] is :scan(_) | :damage }
 }
 
-// Whether the event at `position` is a weight, and the measurement before it is a weight of the
-// same amount, with no tank change or pause between them.
+// Whether a measurement is directly followed by a new fish's scan, or by damage, at `position`.
+spec fn begins_turn(events: [Event], position: Int) -> Bool {
+  0 < position < events.size
+    and events[position - 1] is :measurement(_)
+    and (events[position] is :damage
+      or (events[position] is :scan(scan) and not may_be_in_hand(events, scan.tag, position)))
+}
+
+// Whether the turn that runs up to `end` has a weight of this amount that no length has followed.
+spec fn awaits_length(events: [Event], amount: Amount, end: Int) -> Bool {
+  decreases end
+
+  if end <= 0 or end > events.size { return false }
+  before = end - 1
+  match events[before] {
+    :measurement(measurement) => {
+      measurement.kind == :weight
+        and (measurement.amount == amount or awaits_length(events, amount, before))
+    }
+    :scan(_) | :damage => not begins_turn(events, before) and awaits_length(events, amount, before)
+    :tank_change(_) | :pause => false
+  }
+}
+
+// Whether the event at `position` is a weight that equals the measurement before it, with no tank
+// change or pause between them. If it's a turn's first measurement, it may equal any weight of the
+// turn before that no length followed.
 spec fn repeats_weight(events: [Event], position: Int) -> Bool {
-  any earlier in 0..position {
-    weight_at(events, earlier) is some(amount)
-      and weight_at(events, position) == some(amount)
-      and has_only_scans(events, earlier + 1, position)
+  weight_at(events, position) is some(amount) and any gap in 1..position + 1 {
+    has_only_scans(events, gap, position)
+      and (weight_at(events, gap - 1) == some(amount)
+        or (begins_turn(events, gap) and awaits_length(events, amount, gap)))
   }
 }
 
