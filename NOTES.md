@@ -16,13 +16,12 @@
 2. A measurement belongs to at most one fish.
 3. A measurement is never paired with a scan across a tank change, even by a decision.
 4. A weight that could belong to either of two fish is left unassigned, including one that only
-   repeats the weight just before another fish's scan or a damaged line. Only a decision can assign
-   it.
+   repeats a weight from the turn before, which no length followed. Only a decision can assign it.
 5. No measurement is lost: it's in exactly one fish's history, on the uncertain list, or listed as
    discarded. A reprint that no decision names counts as part of its weighing.
 6. A fish that's scanned, weighed and measured in the usual way gets one record with both numbers,
    even if it was scanned twice before it was weighed, or comes back to the bench after another.
-   The exceptions are a weight that repeats the one just before it, as in rule 4, and a decision.
+   The exceptions are a weight that repeats one from the turn before, as in rule 4, and a decision.
 7. A decision moves only the measurement that it names. Every other stays in its record, or on the
    uncertain list with its reason.
 8. A reprint never costs a fish its length.
@@ -44,8 +43,9 @@
   includes a reprint, so after scan A, weight, scan A, reprint, scan B, B gets its own numbers.
 - A reprint ends a silence, like any weight. So there's no pause where only leaving it out would
   make one.
-- If a turn ends on a weight, and the next measurement is a weight of exactly the same amount, in
-  whatever unit and with no tank line or pause between, that's a repeat. The first weight stays put.
+- If a turn ends on a weight, and the next turn's first measurement is a weight, with no tank line
+  or pause between, that may be a repeat. It is one if it exactly equals, in whatever unit, any of
+  the earlier turn's weights since its last length. The earlier weights stay put.
   The repeat and the rest of its turn are uncertain, and also name the fish of the one turn before.
   Where damage or several scans already make them uncertain, they keep that reason.
 - The turn after a repeat begins like any other, even for the fish that may have been on the scale.

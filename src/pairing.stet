@@ -38,8 +38,9 @@ pub data Pairing {
 // How far a turn has come through the steps: scan, weigh, measure.
 type Progress = scanned | weighed | finished
 
-// A turn that ended on a weight. Its fish is owed a length, and may still be on the scale.
-data Unfinished { first_handling: Size, weight: Amount }
+// A turn that ended on a weight. Its fish is owed a length, and may still be on the scale, which
+// may print any of `weights` again.
+data Unfinished { first_handling: Size, weights: List<Amount> }
 
 // A run of scans and the measurements that follow it. A turn that goes well has one fish.
 type Turn {
@@ -51,8 +52,9 @@ type Turn {
   // only noise, so they can include fish of earlier turns.
   in_hand: Set<Tag> = Set(),
   has_damage: Bool = false,
-  has_repeat: Bool = false,  // Its first measurement repeated the weight before.
+  has_repeat: Bool = false,  // Its first measurement repeated a weight of the turn before.
   progress: Progress = :scanned,
+  weights: List<Amount> = [],  // Those that no length has followed.
 
   // The last weight, until a length, damage or a new fish's scan comes.
   on_scale: Amount? = none,
@@ -63,7 +65,8 @@ fn Turn.is_reprint(self, next: Measurement) -> Bool {
 }
 
 fn Turn.is_repeat(self, next: Measurement) -> Bool {
-  @progress == :scanned and next.kind == :weight and @unfinished_before?.weight == some(next.amount)
+  before = @unfinished_before else return false
+  @progress == :scanned and next.kind == :weight and before.weights.has(next.amount)
 }
 
 // Returns why the next measurement can't be given to this turn's fish, or none if it can.
@@ -93,7 +96,7 @@ fn Turn.next(take self, last: Measurement, first_handling: Size) -> Turn {
   Turn {
     first_handling,
     unfinished_before: if last.kind == :weight {
-      Unfinished { first_handling: @first_handling, weight: last.amount }
+      Unfinished { first_handling: @first_handling, weights: @weights }
     } else {
       none
     },
@@ -218,6 +221,11 @@ pub fn pair(events: [Event]) -> Pairing {
       (turn.on_scale == some(amount)) == is_on_scale(events, amount, position)
     }
 
+    invariant every amount: Amount {
+      turn.weights.has(amount) == awaits_length(events, amount, position)
+    }
+
+    invariant if turn.on_scale is some(amount) { turn.weights.has(amount) }
     invariant if turn.progress == :scanned { turn.on_scale is none }
 
     invariant if turn.fish.size == 0 and not turn.has_damage {
@@ -268,7 +276,12 @@ pub fn pair(events: [Event]) -> Pairing {
     invariant if turn.progress == :scanned { not turn.has_repeat }
     invariant if turn.fish.size == 0 and not turn.has_damage { turn.unfinished_before is none }
     invariant if turn.fish.size == 1 and not turn.has_damage and turn.progress == :scanned {
-      turn.unfinished_before?.weight == weight_at(events, handlings[turn.first_handling].start - 1)
+      spec start = handlings[turn.first_handling].start
+      (start == 0 or events[start - 1] is :tank_change(_) | :pause or begins_turn(events, start))
+        and every amount: Amount {
+          (turn.unfinished_before is some(before) and before.weights.has(amount))
+            == awaits_length(events, amount, start)
+        }
     }
 
     invariant every handling in handlings { takes_no_owed_length(events, handling) }
@@ -347,6 +360,7 @@ pub fn pair(events: [Event]) -> Pairing {
           }
         }
 
+        if kind == :weight { turn.weights.push(measurement.amount) } else { turn.weights.clear() }
         turn.on_scale = if kind == :weight { measurement.amount } else { none }
         turn.progress = if turn.progress == :scanned and kind == :weight {
           :weighed

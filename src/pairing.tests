@@ -1,7 +1,8 @@
 import ./capture { Measurement, Scan }
 
 // A script has a letter for each event. Capitals are scans of fish, w is a new weight, r a repeat
-// of the last weight, l a length of that same number, | a tank change, _ a pause and ? damage.
+// of the last weight, f the script's first weight again, l a length of the last weight's number,
+// | a tank change, _ a pause and ? damage.
 fn events_of(script: Str) -> List<Event> {
   at = Moment.epoch()
   var amount: Amount = 250
@@ -10,6 +11,7 @@ fn events_of(script: Str) -> List<Event> {
       if letter == 'w' { amount += 0.001 }
       Event.measurement(Measurement { line: 1, at, kind: :weight, amount })
     }
+    'f' => :measurement(Measurement { line: 1, at, kind: :weight, amount: 250.001 })
     'l' => :measurement(Measurement { line: 1, at, kind: :length, amount })
     '|' => :tank_change("next")
     '_' => :pause
@@ -136,6 +138,24 @@ test "an equal weight is a repeat only if it's the next fish's first measurement
   expect owners("AwlBrl") == "AaaBbb"
   expect doubts(each("Awr", "AwAr", "AwBwr")) == []
   expect doubts("AwBlr") == ["length_was_owed(AB)", "missed_scan(B)"]
+}
+
+test "a repeat may be of any weight in the turn before that no length followed" {
+  before = each("Aww", "Awww", "Awwr", "AwAw", "Awfwf", "Alww", "Awlfw")
+  expect owners("{before}BflwlCwl") == owners(before) + "B!!!!Ccc"
+  expect doubts("{before}Bf").last() == "still_on_scale(AB)"
+  expect doubts("{before}BCf").last() == "several_scans(ABC)"
+  expect doubts("{before}?Bf").last() == "damage(AB)"
+}
+
+test "an earlier weight is no repeat after a length, another turn, a tank change or a pause" {
+  before = each("Awwl", "Awlw", "Awwlw", "AwwCw", "Aww|", "Aww_")
+  expect owners("{before}Bfl") == owners(before) + "Bbb"
+  expect doubts("AwwBwf") == ["missed_scan(A)", "missed_scan(B)"]
+}
+
+test "a weight that comes back after a different one is no reprint" {
+  expect owners("Awwfl") == "Aa!!!"
 }
 
 test "reprints count as one weighing, even if the fish is scanned among them" {
