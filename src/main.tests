@@ -1060,3 +1060,39 @@ test "an equal measurement is no repeat across a length or a tank line" with sce
     """
   expect_report(input, report)
 }
+
+test "a decision can't put one weighing in two histories" with scenarios {
+  input = """
+    TANK R1
+    2027-01-07 08:14:05 985.121002345678
+    2027-01-07 08:14:10 250.4 g
+    2027-01-07 08:14:10 250.4 g
+    2027-01-07 08:14:15 281 mm
+    2027-01-07 08:14:20 985.121002345701
+    2027-01-07 08:14:25 262 mm
+    """
+  report = """
+    Growth histories: 2 fish, 2 handlings
+    Tag               Time                 Line  Tank  Weight g  Gain g  g/day  Length mm  Gain mm  mm/day
+    985.121002345678  2027-01-07 08:14:05     2  R1                                   281
+    985.121002345701  2027-01-07 08:14:20     6  R1       250.4                       262
+
+    Uncertain measurements: 0
+    (none)
+
+    Settled by hand: 2
+    Time                 Line  Tank  Amount  Unit  Decision
+    2027-01-07 08:14:10     3  R1     250.4  g     985.121002345701
+    2027-01-07 08:14:10     4  R1     250.4  g     discard
+    """
+  give = "2027-01-07 08:14:10 250.4 g = 985.121002345701"
+  discard = "2027-01-07 08:14:10 250.4 g = discard"
+  with_tool(() => {
+    expect run_settled(input, give) == CommandResult {
+      exit_code: 2,
+      stderr: "trout: decision line 1: another fish has that weighing\n",
+    }
+
+    expect run_settled(input, "{discard}\n{give}") == CommandResult { stdout: "{report}\n" }
+  })
+}
