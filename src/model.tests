@@ -30,8 +30,15 @@ type Number = Decimal(3)
 
 data Record { fish: Fish, at: Moment, line: Int, tank: Text, weight: Number?, length: Number? }
 
-// `record` is the line of the record that has it.
-data Measured { at: Moment, line: Int, tank: Text, amount: Number, unit: Text, record: Int? }
+data Measured {
+  at: Moment,
+  line: Int,
+  tank: Text,
+  amount: Number,
+  unit: Text,
+  record: Int?,     // the line of the record that has it
+  first_line: Int,  // its own line, or for a reprint its weighing's first
+}
 
 // A decision about any one of the measurements. With no fish, it's discarded.
 pub data Choice { which: u8, fish: Fish? }
@@ -190,8 +197,10 @@ fn Model.add_measurement(edit self, letter: Str, amount: Number, unit: Str) {
   scanned = Fish.all.count(fish => @turn.contains(fish.letter))
   rest = @turn.bytes.filter(c => c is 'w' | 'l' | '?' | '!').utf8_lossy()
   var record = @records.last()?.line
+  var first_line = @line
   if letter == "r" {
     record = none
+    first_line = @measured[@measured.size - 1].first_line
   } else if scanned == 1 and rest == "w" {
     @records[@records.size - 1].weight = amount
   } else if scanned == 1 and (rest == "wl" or (rest == "l" and not ends_on_weight(@turn_before))) {
@@ -201,7 +210,7 @@ fn Model.add_measurement(edit self, letter: Str, amount: Number, unit: Str) {
     record = none
   }
 
-  @measured.push(Measured { at: @now, line: @line, tank: @tank, amount, unit, record })
+  @measured.push(Measured { at: @now, line: @line, tank: @tank, amount, unit, record, first_line })
 }
 
 // Writes a decision for each choice, and carries them out. No two measurements have the same time.
@@ -216,18 +225,34 @@ pub fn Model.settle(edit self, choices: [Choice]) {
 
   for which in picked { @take_from_its_place(which) }
   scanned = @records.map(record => record.fish)
+
+  // For each measurement, the fish that keeps it or is given it.
+  fish_of = List.filled_by(@measured.size, which => match picked.find(which) {
+    some(i) => choices[i].fish
+    none => @records.first_where(record => @measured[which].record == record.line)?.fish
+  })
+
   for which in 0..@measured.size {
     i = picked.find(which) else continue
     one = @measured[which]
     verdict = choices[i].fish?.decimal else "discard"
     @settled_rows.push([stamp(one.at), "{one.line}", one.tank, cell(one.amount), one.unit, verdict])
-    if choices[i].fish is some(fish) and not (scanned.has(fish) and @give(which, fish)) {
-      @wrong_decisions.push(i + 1)
-    }
+    fish = choices[i].fish else continue
+    is_taken = @earliest_fish(one.first_line, fish_of) != fish
+    if not scanned.has(fish) or is_taken or not @give(which, fish) { @wrong_decisions.push(i + 1) }
   }
 
   @wrong_decisions.sort()
   @records.sort_by(record => record.line)
+}
+
+// Returns the fish that has the earliest of a weighing's lines.
+fn Model.earliest_fish(self, first_line: Int, fish_of: [Fish?]) -> Fish? {
+  for which, one in @measured {
+    if one.first_line == first_line and fish_of[which] is some(fish) { return fish }
+  }
+
+  none
 }
 
 fn Model.take_from_its_place(edit self, which: Int) {

@@ -40,6 +40,17 @@ pub fn settle(events: [Event], paired: Pairing, file: Decisions) -> Settlement {
     }
   }
 
+  // A weighing belongs to at most one fish, whichever of its lines they have.
+  claim if succeeds {
+    every one in result.pairing.handlings {
+      every other in result.pairing.handlings {
+        if one.weight is some(first) and other.weight is some(last) {
+          if share_a_weighing(events, paired.reprints, first, last) { one.tag == other.tag }
+        }
+      }
+    }
+  }
+
   // Every record stays, and so does each measurement that isn't settled.
   claim if succeeds {
     result.pairing.handlings.size >= paired.handlings.size and every i, before in paired.handlings {

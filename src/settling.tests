@@ -132,3 +132,23 @@ test "the length after a reprint has to be discarded before its fish is given an
   expect mistakes("Awrll", "2- 4A") == [(2, :already_has)]
   expect records("Awrll", "2- 3- 4A") == "A0:14"
 }
+
+test "whatever is decided about a weighing's lines, only the earliest one's fish can have it" {
+  // In the first, A keeps the weighing. In the others it's uncertain.
+  script = each("BC_AwrAr", "BCAwrCr", "A_BC|wrr")
+  positions = List.filled_by(script.size, at => at).filter(at => script[at] is 'w' | 'r')
+  verdicts = positions.map(_ => each("", "-", "A", "B", "C"))
+
+  var choices = List<Text>(), fish = List<Str>(), expected = List<Int>()
+  if script == "BC_AwrAr" and verdicts[0] == "" { fish.push("A") }
+  for i, verdict in verdicts {
+    if verdict != "" { choices.push("{positions[i]}{verdict}") }
+    if verdict is "" | "-" { continue }
+    fish.push(verdict)
+    if verdict != fish[0] { expected.push(choices.size) }
+  }
+
+  refused = mistakes(script, choices.join(" "))
+    .filter(((_, fault)) => fault.message == "another fish has that weighing")
+  expect refused.map(((line, _)) => line) == expected
+}

@@ -41,6 +41,13 @@ spec fn discards(settled: [Settled], position: Int) -> Int {
   settled.count(entry => entry.measurement == position and entry.verdict is :discard)
 }
 
+// Whether each measurement after `first`, up to and including `last`, is a reprint.
+spec fn share_a_weighing(events: [Event], reprints: [Size], first: Int, last: Int) -> Bool {
+  first <= last and every position, event in events {
+    if first < position <= last and event is :measurement(_) { reprints.has(position) }
+  }
+}
+
 spec fn carries_out(events: [Event], entry: Settled, decision: Decision) -> Bool {
   naming.is_read_as(events, entry.measurement, decision.reading)
     and entry.verdict == decision.verdict
