@@ -13,7 +13,8 @@
 
 1. A tag is the same fish whether a reader prints it in decimal or in hexadecimal, and two
    different tags are never the same fish.
-2. A measurement belongs to at most one fish.
+2. A measurement belongs to at most one fish. So does a weighing with all its reprints, whatever is
+   decided.
 3. A measurement is never paired with a scan across a tank change, even by a decision.
 4. A weight that could belong to either of two fish is left unassigned, including one that only
    repeats a weight from the turn before, which no length followed. Only a decision can assign it.
@@ -83,12 +84,15 @@
   reprints still have no row. If it names a reprint, the first stays where it is.
 - `discard` is in lower case. A line of decisions with a carriage return inside it can't be read,
   even if that's in a comment, since it may hide a decision.
-- A decision with a tag that's never scanned still takes its measurement, so that the other
-  decisions are judged as they will be once it's corrected.
+- A weighing's fish is the one that keeps or is given the earliest of its lines. A decision that
+  gives a later line to another fish is wrong.
+- A decision whose tag is never scanned, or whose record is full, still takes its measurement and its
+  weighing, so that the other decisions are judged as they will be once it's corrected.
 - If two decisions give one record the same kind of measurement, the wrong one is the one whose
   measurement is later in the capture.
-- Wrong decisions are named in the order of their lines, with one reason each. The capture's damaged
-  lines aren't named on that run.
+- Wrong decisions are named in the order of their lines, with one reason each. A tag that's never
+  scanned comes before a weighing that another fish has, and that comes before a full record. The
+  capture's damaged lines aren't named on that run.
 - For a decision's record and the worksheet's `last`, "before", "after" and "last" go by the
   capture's lines, even where the clock went back.
 - `--csv settled` needs no `--settle`. With nothing uncertain, the worksheet is empty.

@@ -12,6 +12,7 @@ pub table Fault  | message: Str {
   unreadable     | "expected a time, a weight or a length, = and then a tag or discard"
   no_measurement | "no measurement with that time and amount is left for it to name"
   never_scanned  | "its tag is scanned nowhere in the capture"
+  another_fish   | "another fish has that weighing"
   already_has    | "its record already has a measurement of that kind"
 }
 
@@ -108,6 +109,8 @@ pub fn settle(events: [Event], paired: Pairing, file: Decisions) -> Settlement {
 
   scanned = Set.of(paired.handlings.map(handling => handling.tag))
   var records = Records(events, paired.handlings.map(handling => without(handling, found.named)))
+  takers = takers_of(records.handlings, found.named)
+  contested = contested_reprints(events, paired.reprints, takers)
   var settled = List<Settled>()
   var tank: Text? = none
   for position, event in events {
@@ -155,12 +158,20 @@ pub fn settle(events: [Event], paired: Pairing, file: Decisions) -> Settlement {
       }
     }
 
+    invariant every handling in records.handlings {
+      if handling.weight is some(at) {
+        takers.get(at) == some(handling.tag) and not contested.has(at)
+      }
+    }
+
     if event is :tank_change(name) { tank = name }
     decision = found.named.get(position) else continue
     settled.push(Settled { measurement: position, tank, verdict: decision.verdict })
     :give(tag) = decision.verdict else continue
     if not scanned.has(tag) {
       mistakes.push(Mistake { line: decision.line, fault: :never_scanned })
+    } else if contested.has(position) {
+      mistakes.push(Mistake { line: decision.line, fault: :another_fish })
     } else if not records.give(tag, tank, position) {
       mistakes.push(Mistake { line: decision.line, fault: :already_has })
     }
@@ -184,6 +195,56 @@ fn without(handling: Handling, named: Map<Size, Decision>) -> Handling {
     weight: if handling.weight is some(at) and named.has(at) { none } else { handling.weight },
     length: if handling.length is some(at) and named.has(at) { none } else { handling.length },
   }
+}
+
+// Returns the fish that keeps each weight, or that's given each measurement, by its position.
+fn takers_of(kept: [Handling], named: Map<Size, Decision>) -> Map<Size, Tag> {
+  proved require every at: Size { owners(kept, at) + Int(named.has(at)) <= 1 }
+  claim every handling in kept {
+    if handling.weight is some(at) { result.get(at) == some(handling.tag) }
+  }
+
+  claim every at, decision in named {
+    if decision.verdict is :give(tag) { result.get(at) == some(tag) }
+  }
+
+  var takers = Map<Size, Tag>()
+  for handling in kept {
+    if handling.weight is some(at) { takers[at] = handling.tag }
+  }
+
+  for at, decision in named {
+    if decision.verdict is :give(tag) { takers[at] = tag }
+  }
+
+  takers
+}
+
+// Returns the reprints that are given to another fish than the first to take their weighing.
+fn contested_reprints(events: [Event], reprints: [Size], takers: Map<Size, Tag>) -> Set<Size> {
+  claim every position in result { reprints.has(position) }
+  claim agree_on_weighings(events, reprints, takers, result, events.size)
+
+  is_reprint = Set.of(reprints)
+  var contested = Set<Size>(), first_taker: Tag? = none
+  for position, event in events {
+    invariant every at in contested { at < position and reprints.has(at) }
+    invariant agree_on_weighings(events, reprints, takers, contested, position)
+    invariant every at in 0..position {
+      if is_uncontested(events, takers, contested, at)
+          and share_a_weighing(events, reprints, at, position - 1) {
+        takers.get(at) == first_taker
+      }
+    }
+
+    if event is not :measurement(_) { continue }
+    if not is_reprint.has(position) { first_taker = none }
+    taker = takers.get(position) else continue
+    if first_taker is none { first_taker = taker }
+    if first_taker != taker { contested.add(position) }
+  }
+
+  contested
 }
 
 // One fish on one date, between one tank change and the next. A measurement can only join a record
@@ -268,6 +329,12 @@ fn Records.give(edit self, tag: Tag, tank: Text?, position: Size) -> Bool {
 
   claim every at: Int {
     owners(@handlings, at) == owners(old @handlings, at) + Int(result and at == position)
+  }
+
+  claim every i, handling in @handlings {
+    if handling.weight is some(at) {
+      (at == position and handling.tag == tag) or (old @handlings).get(i)?.weight == some(at)
+    }
   }
 
   claim if result { is_given(@events, @handlings, position, tag) }

@@ -9,7 +9,7 @@ fn tag_of(letter: u8) -> Tag { Tag { code: 985, serial: letter } }
 fn events_of(script: Str) -> List<Event> {
   var at = Moment.epoch() + 48h, amount: Amount = 0
   List.filled_by(script.size, line => {
-    if script[line] != 'r' { amount = Amount.units((line + 1) * 1000) }
+    if script[line] is 'w' | 'l' { amount = Amount.units((line + 1) * 1000) }
     at += match script[line] {
       '>' => 24h
       '<' => -24h
@@ -151,4 +151,18 @@ test "whatever is decided about a weighing's lines, only the earliest one's fish
   refused = mistakes(script, choices.join(" "))
     .filter(((_, fault)) => fault.message == "another fish has that weighing")
   expect refused.map(((line, _)) => line) == expected
+}
+
+test "each weighing has a fish of its own, even if the next is a repeat" {
+  expect records("AwrBrr", "5B") == "A0:1- B3:5-"
+}
+
+test "a taken weighing is the reason before a full record, but not before a wrong tag" {
+  expect mistakes("AwrlBw", "2B") == [(1, :another_fish)]
+  expect mistakes("Awr", "2C") == [(1, :never_scanned)]
+}
+
+test "a wrong decision still takes its weighing, but one for a taken weighing fills no record" {
+  expect mistakes("ABwr", "2C 3B") == [(1, :never_scanned), (2, :another_fish)]
+  expect mistakes("AwrlwB", "2B 4B") == [(1, :another_fish)]
 }

@@ -48,6 +48,36 @@ spec fn share_a_weighing(events: [Event], reprints: [Size], first: Int, last: In
   }
 }
 
+spec fn is_uncontested(
+  events: [Event],
+  takers: Map<Size, Tag>,
+  contested: Set<Size>,
+  position: Size,
+) -> Bool {
+  events.get(position) is some(:measurement(_))
+    and takers.has(position)
+    and not contested.has(position)
+}
+
+// Whether the lines of each weighing before `end` all go to one fish, apart from those contested.
+spec fn agree_on_weighings(
+  events: [Event],
+  reprints: [Size],
+  takers: Map<Size, Tag>,
+  contested: Set<Size>,
+  end: Size,
+) -> Bool {
+  every first in 0..end {
+    every last in first..end {
+      if is_uncontested(events, takers, contested, first)
+          and is_uncontested(events, takers, contested, last)
+          and share_a_weighing(events, reprints, first, last) {
+        takers.get(first) == takers.get(last)
+      }
+    }
+  }
+}
+
 spec fn carries_out(events: [Event], entry: Settled, decision: Decision) -> Bool {
   naming.is_read_as(events, entry.measurement, decision.reading)
     and entry.verdict == decision.verdict
