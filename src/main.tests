@@ -1096,3 +1096,51 @@ test "a decision can't put one weighing in two histories" with scenarios {
     expect run_settled(input, "{discard}\n{give}") == CommandResult { stdout: "{report}\n" }
   })
 }
+
+test "every file of decisions is used, and a wrong decision is named with its file" with scenarios {
+  input = """
+    TANK R1
+    2027-01-07 08:14:05 985.121002345678
+    2027-01-07 08:14:10 250.4 g
+    2027-01-07 08:14:15 281 mm
+    2027-01-07 08:14:20 985.121002345701
+    2027-01-07 08:14:25 12 g
+    2027-01-07 08:14:30 262 mm
+    TANK R2
+    2027-02-06 09:00:05 985.121002345678
+    2027-02-06 09:00:10 985.121002345701
+    2027-02-06 09:00:15 243.5 g
+    """
+  report = """
+    Growth histories: 2 fish, 4 handlings
+    Tag               Time                 Line  Tank  Weight g  Gain g  g/day  Length mm  Gain mm  mm/day
+    985.121002345678  2027-01-07 08:14:05     2  R1       250.4                       281
+    985.121002345678  2027-02-06 09:00:05     9  R2
+    985.121002345701  2027-01-07 08:14:20     5  R1                                   262
+    985.121002345701  2027-02-06 09:00:10    10  R2       243.5
+
+    Uncertain measurements: 0
+    (none)
+
+    Settled by hand: 2
+    Time                 Line  Tank  Amount  Unit  Decision
+    2027-01-07 08:14:25     6  R1        12  g     discard
+    2027-02-06 09:00:15    11  R2     243.5  g     985.121002345701
+    """
+  discard = "2027-01-07 08:14:25 12 g = discard"
+  give = "2027-02-06 09:00:15 243.5 g = 985.121002345701"
+  command = "--settle jan.txt --settle feb.txt"
+  with_tool(() => {
+    write_file("jan.txt", "{discard}\n# January")
+    write_file("feb.txt", "{give}\n")
+    expect run_command(command, input: input) == CommandResult { stdout: "{report}\n" }
+
+    write_file("jan.txt", "# January\n\n{discard}\n")
+    write_file("feb.txt", "{give}\n{discard}\n")
+    expect run_command(command, input: input) == CommandResult {
+      exit_code: 2,
+      stderr: "trout: feb.txt: decision line 2: "
+        + "no measurement with that time and amount is left for it to name\n",
+    }
+  })
+}
