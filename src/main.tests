@@ -1144,3 +1144,58 @@ test "every file of decisions is used, and a wrong decision is named with its fi
     }
   })
 }
+
+// Where a file of decisions is cut after a line, and how the piece before it ends.
+table Cut | ending: Str {
+  newline | "\n"
+  nothing | ""
+  comment | " # done"
+  windows | "\r\n"
+}
+
+test "decisions do the same however they're cut into files" (
+  steps: Steps,
+  choices: Choices,
+  cuts: [Cut?; 12],
+) with scenarios {
+  with_tool(() => {
+    var model = Model(steps)
+    model.settle(choices)
+    write_file("whole", model.decisions)
+    var expected = run_command("--settle whole", input: model.file)
+
+    // The names run backward, so that only the command line gives their order.
+    var piece = "", name = 99, options = "--settle 99", stderr = expected.stderr
+    for i, line in model.decisions.lines() {
+      place = "{name}: decision line {piece.count("\n") + 1}:"
+      stderr = stderr.replace("trout: decision line {i + 1}:", "trout: {place}")
+      piece += line + (cuts[i]?.ending else "\n")
+      if cuts[i] is none { continue }
+      write_file("{name}", replace(edit piece, ""))
+      name -= 1
+      options += " --settle {name}"
+    }
+
+    write_file("{name}", piece)
+    if name < 99 { expected.stderr = stderr }
+    expect run_command(options, input: model.file) == expected
+  })
+}
+
+test "no file of decisions is passed over, wherever it comes" with scenarios {
+  with_tool(() => {
+    var names: List<Text> = ["a", "b", "c"]
+    for name in names { write_file(name, "") }
+    which = each(0..3)
+    write_file(names[which], "\n250 g")
+    expect run_command("in --settle {names.join(" --settle ")}") == CommandResult {
+      exit_code: 2,
+      stderr: "trout: {names[which]}: decision line 2: "
+        + "expected a time, a weight or a length, = and then a tag or discard\n",
+    }
+
+    names.insert(each(0..4), "x")
+    expect run_command("in --settle {names.join(" --settle ")}")
+      == CommandResult { exit_code: 2, stderr: "trout: \"x\": no such file or folder\n" }
+  })
+}
