@@ -28,6 +28,7 @@
 8. A reprint never costs a fish its length.
 9. Counting a reprint with its weighing takes no measurement out of a record, and changes nothing in
    a capture that has no reprints.
+10. Every decision in every file is carried out or named as wrong.
 
 ## Other rules
 
@@ -90,9 +91,11 @@
   weighing, so that the other decisions are judged as they will be once it's corrected.
 - If two decisions give one record the same kind of measurement, the wrong one is the one whose
   measurement is later in the capture.
-- Wrong decisions are named in the order of their lines, with one reason each. A tag that's never
-  scanned comes before a weighing that another fish has, and that comes before a full record. The
-  capture's damaged lines aren't named on that run.
+- Wrong decisions are named in the order of their files and lines, with one reason each. A tag that's
+  never scanned comes before a weighing that another fish has, and that comes before a full record.
+  The capture's damaged lines aren't named on that run.
+- A file of decisions that's given twice is read twice. If any can't be read, only the first such
+  file is named.
 - For a decision's record and the worksheet's `last`, "before", "after" and "last" go by the
   capture's lines, even where the clock went back.
 - `--csv settled` needs no `--settle`. With nothing uncertain, the worksheet is empty.

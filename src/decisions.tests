@@ -16,7 +16,7 @@ test "times, amounts and tags are read as in a capture" {
   moment = time.parse("2027-02-06T09:02:58Z") else panic("that's a time")
   expect file.readable == [
     Decision {
-      line: 1,
+      place: Place { file: 0, line: 1 },
       reading: Reading { at: moment, kind: :weight, amount: 243.5 },
       verdict: :give(Tag { code: 985, serial: 121_002_345_701 }),
     },
@@ -26,7 +26,7 @@ test "times, amounts and tags are read as in a capture" {
 
 test "empty lines and comments are skipped, but counted" {
   file = read_lines(["", " \t", "# {at} 1 g = discard", "# fishTANK 2", "{at} 27.9 cm = discard#"])
-  expect file.readable.map(each => (each.line, each.reading.kind, each.verdict))
+  expect file.readable.map(each => (each.place.line, each.reading.kind, each.verdict))
     == [(5, :length, :discard)]
   expect file.unreadable_lines.is_empty()
 }
@@ -50,7 +50,7 @@ test "any other line is unreadable" {
     " Line 18, Raceway 2: more than one fish was scanned",
   )
   file = read_lines(["", line])
-  expect file.readable.is_empty() and file.unreadable_lines == [2]
+  expect file.readable.is_empty() and file.unreadable_lines == [Place { file: 0, line: 2 }]
 }
 
 test "a decision with a damaged byte is read or reported" (position: u8, new_byte: u8) {

@@ -10,7 +10,7 @@ import ./tags { Spelling }
 // Pairs a hatchery's tag scans with its weights and lengths, and prints each trout's growth.
 data Options {
   file: cli.FileOrDash?,          // the capture file, or else standard input
-  settle: cli.File?,              // a file of decisions, which settle measurements by hand
+  settle: List<cli.File>,         // a file of decisions, which settle measurements by hand
   worksheet: Bool,                // print decisions to choose from, in place of the report
   csv: Section?,                  // print one list as CSV, for a spreadsheet
   spelling: Spelling = :decimal,  // how to print tags
@@ -35,15 +35,20 @@ fn read_capture(options: Options) -> Capture {
 }
 
 fn make_report(input: Capture, options: Options) -> Report {
-  file = options.settle else return Report(input.events, options.spelling)
+  if options.settle.is_empty() { return Report(input.events, options.spelling) }
   var lines = Decisions()
-  io.reader(file.path()).each_line(f: line => lines.add_line(without_marks(line)))
+  for file in options.settle {
+    io.reader(file.path()).each_line(f: line => lines.add_line(without_marks(line)))
+    lines.end_file()
+  }
+
   Report.with_decisions(input.events, lines, options.spelling)
 }
 
-fn refuse(wrong: WrongDecisions) -> u8 {
+fn refuse(wrong: WrongDecisions, files: [cli.File]) -> u8 {
   for mistake in wrong.mistakes {
-    io.print_error("trout: decision line {mistake.line}: {mistake.fault.message}")
+    name: Text = if files.size > 1 { "{files[mistake.place.file].text()}: " } else { "" }
+    io.print_error("trout: {name}decision line {mistake.place.line}: {mistake.fault.message}")
   }
 
   2
@@ -55,7 +60,7 @@ fn main() -> u8 {
   findings = make_report(input, options) catch e {
     return match e {
       io.Error(reason) => io.report(2, "trout: {reason}")
-      WrongDecisions(wrong) => refuse(wrong)
+      WrongDecisions(wrong) => refuse(wrong, options.settle)
     }
   }
 

@@ -12,10 +12,10 @@ fn lines_named(lines: Str, readings: [Text]) -> List<Int> {
 
   var found = List.filled(readings.size, 0)
   for position, decision in naming.named {
-    found[decision.line - 1] = input.events[position].stamp().line
+    found[decision.place.line - 1] = input.events[position].stamp().line
   }
 
-  expect naming.unmatched == file.readable.filter(decision => found[decision.line - 1] == 0)
+  expect naming.unmatched == file.readable.filter(decision => found[decision.place.line - 1] == 0)
   found
 }
 

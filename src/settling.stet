@@ -3,7 +3,7 @@ part settling_terms
 
 import time
 import ./capture { Event }
-import ./decisions { Decision, Decisions, Verdict }
+import ./decisions { Decision, Decisions, Place, Verdict }
 import ./naming
 import ./pairing { Handling, Pairing, is_reading, mentions, owns, tank_at }
 import ./tags { Tag }
@@ -16,7 +16,7 @@ pub table Fault  | message: Str {
   already_has    | "its record already has a measurement of that kind"
 }
 
-pub data Mistake { line: Int, fault: Fault }
+pub data Mistake { place: Place, fault: Fault }
 pub data WrongDecisions { mistakes: List<Mistake> }
 
 // A measurement that a decision named, and the tank that it was made in.
@@ -25,7 +25,7 @@ pub data Settled { measurement: Size, tank: Text?, verdict: Verdict }
 // The records that decisions started come last, so an uncertain measurement keeps its candidates.
 pub data Settlement { pairing: Pairing, settled: List<Settled> }
 
-// Fails with every wrong decision, in the order of their lines.
+// Fails with every wrong decision, in the order of their files and lines.
 pub fn settle(events: [Event], paired: Pairing, file: Decisions) -> Settlement {
   proved require every handling in paired.handlings { is_proper(events, handling) }
   proved require every position, event in events {
@@ -104,8 +104,8 @@ pub fn settle(events: [Event], paired: Pairing, file: Decisions) -> Settlement {
   }
 
   found = naming.name_measurements(events, paired, file.readable)
-  var mistakes = file.unreadable_lines.map(line => Mistake { line, fault: :unreadable })
-  mistakes += found.unmatched.map(each => Mistake { line: each.line, fault: :no_measurement })
+  var mistakes = file.unreadable_lines.map(place => Mistake { place, fault: :unreadable })
+  mistakes += found.unmatched.map(each => Mistake { place: each.place, fault: :no_measurement })
 
   scanned = Set.of(paired.handlings.map(handling => handling.tag))
   var records = Records(events, paired.handlings.map(handling => without(handling, found.named)))
@@ -169,16 +169,16 @@ pub fn settle(events: [Event], paired: Pairing, file: Decisions) -> Settlement {
     settled.push(Settled { measurement: position, tank, verdict: decision.verdict })
     :give(tag) = decision.verdict else continue
     if not scanned.has(tag) {
-      mistakes.push(Mistake { line: decision.line, fault: :never_scanned })
+      mistakes.push(Mistake { place: decision.place, fault: :never_scanned })
     } else if contested.has(position) {
-      mistakes.push(Mistake { line: decision.line, fault: :another_fish })
+      mistakes.push(Mistake { place: decision.place, fault: :another_fish })
     } else if not records.give(tag, tank, position) {
-      mistakes.push(Mistake { line: decision.line, fault: :already_has })
+      mistakes.push(Mistake { place: decision.place, fault: :already_has })
     }
   }
 
   if not mistakes.is_empty() {
-    fail WrongDecisions { mistakes: mistakes.sorted_by(mistake => mistake.line) }
+    fail WrongDecisions { mistakes: mistakes.sorted_by(mistake => mistake.place) }
   }
 
   uncertain = paired.uncertain.filter(entry => not found.named.has(entry.measurement))

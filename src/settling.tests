@@ -55,7 +55,7 @@ fn records(script: Str, choices: Str) -> Text {
 
 fn mistakes(script: Str, choices: Str) -> List<(Int, Fault)> {
   _ = settle_script(script, choices) catch e {
-    return e.mistakes.map(mistake => (mistake.line, mistake.fault))
+    return e.mistakes.map(mistake => (mistake.place.line, mistake.fault))
   }
 
   []
