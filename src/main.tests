@@ -1199,3 +1199,36 @@ test "no file of decisions is passed over, wherever it comes" with scenarios {
       == CommandResult { exit_code: 2, stderr: "trout: \"x\": no such file or folder\n" }
   })
 }
+
+test "a fish doesn't get the length of one that's still on the board" with scenarios {
+  input = """
+    TANK R1
+    2027-01-07 08:14:05 985.121002345678
+    2027-01-07 08:14:10 250.4 g
+    2027-01-07 08:14:15 281 mm
+    2027-01-07 08:14:20 985.121002345701
+    2027-01-07 08:14:25 28.1 cm
+    2027-01-07 08:14:30 198 g
+    2027-01-07 08:14:35 262 mm
+    2027-01-07 08:14:40 985.121002345746
+    2027-01-07 08:14:45 301.5 g
+    2027-01-07 08:14:50 262 mm
+    2027-01-07 08:14:55 985.121002345790
+    2027-01-07 08:15:00 263 mm
+    """
+  report = """
+    Growth histories: 4 fish, 4 handlings
+    Tag               Time                 Line  Tank  Weight g  Gain g  g/day  Length mm  Gain mm  mm/day
+    985.121002345678  2027-01-07 08:14:05     2  R1       250.4                       281
+    985.121002345701  2027-01-07 08:14:20     5  R1
+    985.121002345746  2027-01-07 08:14:40     9  R1       301.5                       262
+    985.121002345790  2027-01-07 08:14:55    12  R1                                   263
+
+    Uncertain measurements: 3
+    Time                 Line  Tank  Amount  Unit  Why                                        Scanned fish
+    2027-01-07 08:14:25     6  R1       281  mm    the fish before may still be on the board  985.121002345678 or 985.121002345701
+    2027-01-07 08:14:30     7  R1       198  g     may be of a fish that wasn't scanned       985.121002345701
+    2027-01-07 08:14:35     8  R1       262  mm    may be of a fish that wasn't scanned       985.121002345701
+    """
+  expect_report(input, report)
+}
