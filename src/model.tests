@@ -18,6 +18,8 @@ pub type Step =
   | flap(Fish)    // All three steps, with a second scan between two reprints.
   | recall(u8)    // The scale prints one of its last four weights again.
   | wobble(Fish)  // Another fish has two weights, this one is scanned, and the first comes again.
+  | remeasure     // The board prints its last length again.
+  | linger(Fish)  // Another fish is measured, this one is scanned, and the board prints again.
   | new_tank
   | garbled_tank
   | garbled_line
@@ -60,9 +62,10 @@ pub type Model {
   line: Int = 0,
   tank: Text = "",
   last_weight: Number = 250,
+  last_length: Number = 250,
 
   // The turn so far, and the one before. A fish's letter is its scan, w is a weight, r a reprint,
-  // l a length and ? damage. A ! comes before a weight that repeats one of the turn before.
+  // l a length and ? damage. A ! comes before a measurement that repeats one of the turn before.
   turn: Text = "",
   turn_before: Text = "",
 
@@ -84,7 +87,9 @@ fn Model.take_step(edit self, step: Step) {
   match step {
     :scan(fish) => @scan(fish)
     :weigh => @weigh(@new_amount())
-    :measure => @add_measurement("l", @new_amount(), "mm")
+    :measure => @measure(@new_amount())
+    :remeasure => @measure(@last_length)
+    :linger(fish) => for each in [Step.measure, :scan(fish), :remeasure] { @take_step(each) }
     :reprint => @weigh(@last_weight)
     :recall(back) => {
       recent = @measured.filter(each => each.unit == "g").map(each => each.amount).reversed()
@@ -137,10 +142,12 @@ fn Model.clear_bench(edit self) {
 
 fn ends_on_weight(turn: Str) -> Bool { turn.ends_with("w") or turn.ends_with("r") }
 
-fn is_measured(turn: Str) -> Bool { ends_on_weight(turn) or turn.ends_with("l") }
+fn ends_on_measurement(turn: Str) -> Bool { ends_on_weight(turn) or turn.ends_with("l") }
+
+fn is_unmeasured(turn: Str) -> Bool { not turn.contains("w") and not turn.contains("l") }
 
 fn Model.end_turn_if_measured(edit self) {
-  if not is_measured(@turn) { return }
+  if not ends_on_measurement(@turn) { return }
   (@turn_before, @turn) = (@turn, "")
   (@weights_before, @weights) = (@weights, [])
 }
@@ -156,7 +163,7 @@ fn Model.scan(edit self, fish: Fish) {
   @write(if @line % 2 == 0 { fish.decimal } else { fish.hex })
   if not @undamaged_turn.contains(fish.letter) {
     @end_turn_if_measured()
-    if is_measured(@undamaged_turn) { @undamaged_turn = "" }
+    if ends_on_measurement(@undamaged_turn) { @undamaged_turn = "" }
   }
 
   if not @turn.contains(fish.letter) {
@@ -179,13 +186,21 @@ fn Model.is_still_weighing(self) -> Bool {
 
 fn Model.weigh(edit self, amount: Number) {
   if amount == @last_weight and @is_still_weighing() { return @add_measurement("r", amount, "g") }
-  is_next_measurement = not @turn.contains("w") and not @turn.contains("l")
-  if ends_on_weight(@turn_before) and is_next_measurement and @weights_before.has(amount) {
+  if ends_on_weight(@turn_before) and is_unmeasured(@turn) and @weights_before.has(amount) {
     @turn += "!"
   }
 
   @last_weight = amount
   @add_measurement("w", amount, "g")
+}
+
+fn Model.measure(edit self, amount: Number) {
+  if @turn_before.ends_with("l") and is_unmeasured(@turn) and amount == @last_length {
+    @turn += "!"
+  }
+
+  @last_length = amount
+  @add_measurement("l", amount, "mm")
 }
 
 fn Model.add_measurement(edit self, letter: Str, amount: Number, unit: Str) {

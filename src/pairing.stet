@@ -154,6 +154,11 @@ pub fn pair(events: [Event]) -> Pairing {
     }
   }
 
+  // No fish gets a length that only repeats the one before it, whichever were scanned in between.
+  claim every handling in result.handlings {
+    if handling.length is some(length) { not repeats_length(events, length) }
+  }
+
   // Scanning a fish again can't get it a second weight or length, until another fish has been
   // scanned or there has been a tank change or a pause.
   claim every handling in result.handlings {

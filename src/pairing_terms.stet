@@ -56,6 +56,14 @@ spec fn repeats_weight(events: [Event], position: Int) -> Bool {
   }
 }
 
+// Whether the event at `position` is a length that equals the measurement before it, with no tank
+// change or pause between them.
+spec fn repeats_length(events: [Event], position: Int) -> Bool {
+  length_at(events, position) is some(amount) and any gap in 1..position + 1 {
+    has_only_scans(events, gap, position) and length_at(events, gap - 1) == some(amount)
+  }
+}
+
 // Whether a weight of this amount comes before `end`, with nothing since but scans of fish that may
 // still be in hand.
 spec fn is_on_scale(events: [Event], amount: Amount, end: Int) -> Bool {
@@ -82,6 +90,11 @@ spec fn is_one_weighing(events: [Event], tag: Tag, first: Int, end: Int) -> Bool
 spec fn weight_at(events: [Event], position: Int) -> Amount? {
   some(:measurement(measurement)) = events.get(position) else return none
   if measurement.kind == :weight { measurement.amount } else { none }
+}
+
+spec fn length_at(events: [Event], position: Int) -> Amount? {
+  some(:measurement(measurement)) = events.get(position) else return none
+  if measurement.kind == :length { measurement.amount } else { none }
 }
 
 // The last fish to be scanned before `end`, if there has been no tank change or pause since.
