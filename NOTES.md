@@ -50,6 +50,10 @@
   the earlier turn's weights since its last length. The earlier weights stay put.
   The repeat and the rest of its turn are uncertain, and also name the fish of the one turn before.
   Where damage or several scans already make them uncertain, they keep that reason.
+- If a turn ends on a length, and the next turn's first measurement is an equal length, with no tank
+  line or pause between, that one is uncertain and also names the fish of the turn before. Where
+  damage or several scans already make it uncertain, it keeps that reason. The rest of its turn is
+  uncertain as after any length, and doesn't name the fish before.
 - The turn after a repeat begins like any other, even for the fish that may have been on the scale.
 - A fish that comes straight back is uncertain until another has had a turn. One whose scan was
   missed or garbled doesn't count, and nor does one that was scanned together with it.

@@ -16,6 +16,7 @@ pub table Reason  | message: Str {
   missed_scan     | "may be of a fish that wasn't scanned"
   length_was_owed | "the fish before had no length yet"
   still_on_scale  | "the fish before may still be on the scale"
+  still_on_board  | "the fish before may still be on the board"
 }
 
 // A measurement that's given to no fish. The scanned fish that it may belong to are those of the
@@ -38,14 +39,17 @@ pub data Pairing {
 // How far a turn has come through the steps: scan, weigh, measure.
 type Progress = scanned | weighed | finished
 
-// A turn that ended on a weight. Its fish is owed a length, and may still be on the scale, which
-// may print any of `weights` again.
-data Unfinished { first_handling: Size, weights: List<Amount> }
+// Where a turn's fish may still be, and what that device may print again.
+type Ending =
+  | on_scale(List<Amount>)  // It's also owed a length.
+  | on_board(Amount)
+
+data TurnBefore { first_handling: Size, ending: Ending }
 
 // A run of scans and the measurements that follow it. A turn that goes well has one fish.
 type Turn {
   first_handling: Size,
-  unfinished_before: Unfinished? = none,
+  before: TurnBefore? = none,
   fish: Set<Tag> = Set(),
 
   // The fish whose next scan may be a late double scan. If damage began this turn, it may have been
@@ -65,26 +69,35 @@ fn Turn.is_reprint(self, next: Measurement) -> Bool {
 }
 
 fn Turn.is_repeat(self, next: Measurement) -> Bool {
-  before = @unfinished_before else return false
-  @progress == :scanned and next.kind == :weight and before.weights.has(next.amount)
+  some(TurnBefore { ending: :on_scale(weights), .. }) = @before else return false
+  @progress == :scanned and next.kind == :weight and weights.has(next.amount)
+}
+
+// If the next measurement is a length that may be of the fish before, returns why.
+fn Turn.length_doubt(self, next: Measurement) -> Reason? {
+  if @progress != :scanned or next.kind != :length { return none }
+  before = try @before
+  match before.ending {
+    :on_scale(_) => :length_was_owed
+    :on_board(length) => if length == next.amount { :still_on_board } else { none }
+  }
 }
 
 // Returns why the next measurement can't be given to this turn's fish, or none if it can.
-fn Turn.doubt(self, kind: Kind) -> Reason? {
+fn Turn.doubt(self, next: Measurement) -> Reason? {
   if @has_damage { return :damage }
   if @fish.size == 0 { return :no_scan }
   if @fish.size > 1 { return :several_scans }
   if @has_repeat { return :still_on_scale }
-  match (@progress, kind) {
+  match (@progress, next.kind) {
     (:scanned, :weight) | (:weighed, :length) => none
-    (:scanned, :length) => if @unfinished_before is none { none } else { :length_was_owed }
+    (:scanned, :length) => @length_doubt(next)
     (:weighed, :weight) | (:finished, _) => :missed_scan
   }
 }
 
-fn Turn.first_candidate(self, kind: Kind) -> Size {
-  may_be_owed = kind == :length and @progress == :scanned
-  if (may_be_owed or @has_repeat) and @unfinished_before is some(before) {
+fn Turn.first_candidate(self, next: Measurement) -> Size {
+  if (@has_repeat or @length_doubt(next) is not none) and @before is some(before) {
     before.first_handling
   } else {
     @first_handling
@@ -93,13 +106,14 @@ fn Turn.first_candidate(self, kind: Kind) -> Size {
 
 // Returns the turn that follows this one's last measurement.
 fn Turn.next(take self, last: Measurement, first_handling: Size) -> Turn {
+  ending = match last.kind {
+    :weight => Ending.on_scale(@weights)
+    :length => :on_board(last.amount)
+  }
+
   Turn {
     first_handling,
-    unfinished_before: if last.kind == :weight {
-      Unfinished { first_handling: @first_handling, weights: @weights }
-    } else {
-      none
-    },
+    before: TurnBefore { first_handling: @first_handling, ending },
     in_hand: @in_hand,
   }
 }
@@ -278,15 +292,18 @@ pub fn pair(events: [Event]) -> Pairing {
       if handling.weight is some(weight) { not repeats_weight(events, weight) }
     }
 
+    invariant every handling in handlings {
+      if handling.length is some(length) { not repeats_length(events, length) }
+    }
+
     invariant if turn.progress == :scanned { not turn.has_repeat }
-    invariant if turn.fish.size == 0 and not turn.has_damage { turn.unfinished_before is none }
+    invariant if turn.fish.size == 0 and not turn.has_damage { turn.before is none }
     invariant if turn.fish.size == 1 and not turn.has_damage and turn.progress == :scanned {
       spec start = handlings[turn.first_handling].start
-      (start == 0 or events[start - 1] is :tank_change(_) | :pause or begins_turn(events, start))
-        and every amount: Amount {
-          (turn.unfinished_before is some(before) and before.weights.has(amount))
-            == awaits_length(events, amount, start)
-        }
+      match turn.before {
+        some(before) => begins_turn(events, start) and is_ending(events, before.ending, start)
+        none => start == 0 or events[start - 1] is :tank_change(_) | :pause
+      }
     }
 
     invariant every handling in handlings { takes_no_owed_length(events, handling) }
@@ -350,12 +367,12 @@ pub fn pair(events: [Event]) -> Pairing {
       :measurement(measurement) => {
         kind = measurement.kind
         if turn.is_repeat(measurement) { turn.has_repeat = true }
-        if turn.doubt(kind) is some(reason) {
+        if turn.doubt(measurement) is some(reason) {
           uncertain.push(Uncertain {
             measurement: position,
             tank,
             reason,
-            candidates_from: turn.first_candidate(kind),
+            candidates_from: turn.first_candidate(measurement),
             candidates_to: handlings.size,
           })
         } else {

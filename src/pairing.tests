@@ -1,18 +1,25 @@
 import ./capture { Measurement, Scan }
 
 // A script has a letter for each event. Capitals are scans of fish, w is a new weight, r a repeat
-// of the last weight, f the script's first weight again, l a length of the last weight's number,
-// | a tank change, _ a pause and ? damage.
+// of the last weight, f the script's first weight again, l a new length, m a repeat of the last
+// length, | a tank change, _ a pause and ? damage. A new length has the last weight's number, if no
+// length has had it yet.
 fn events_of(script: Str) -> List<Event> {
   at = Moment.epoch()
-  var amount: Amount = 250
+  var weight: Amount = 250, length: Amount = 0
   script.bytes.map(letter => match letter {
-    'w' | 'r' => {
-      if letter == 'w' { amount += 0.001 }
+    'w' | 'r' | 'f' => {
+      if letter == 'w' { weight += 1 }
+      amount = if letter == 'f' { 251 } else { weight }
       Event.measurement(Measurement { line: 1, at, kind: :weight, amount })
     }
-    'f' => :measurement(Measurement { line: 1, at, kind: :weight, amount: 250.001 })
-    'l' => :measurement(Measurement { line: 1, at, kind: :length, amount })
+    'l' | 'm' => {
+      if letter == 'l' {
+        length = if length < weight { weight } else { length + 0.001 }
+      }
+
+      :measurement(Measurement { line: 1, at, kind: :length, amount: length })
+    }
     '|' => :tank_change("next")
     '_' => :pause
     '?' => :damage
@@ -158,6 +165,26 @@ test "a weight that comes back after a different one is no reprint" {
   expect owners("Awwfl") == "Aa!!!"
 }
 
+test "a repeated length is uncertain, and what follows it is as after any first length" {
+  expect owners("AwlBmwlCwl") == "AaaB!!!Ccc"
+  expect doubts(each("AwlBmw", "AlBBml", "AwlBmm")) == ["still_on_board(AB)", "missed_scan(B)"]
+  expect doubts("lBm") == ["no_scan()", "still_on_board(B)"]
+  expect doubts("AlBmCm") == ["still_on_board(AB)", "still_on_board(BC)"]
+}
+
+test "a repeated length keeps the reason that damage or several scans give it" {
+  expect doubts("AwlBCmw") == ["several_scans(ABC)", "several_scans(BC)"]
+  expect doubts(each("Awl?Bmw", "AwlB?mw")) == ["damage(AB)", "damage(B)"]
+  expect doubts("Awl?m") == ["damage(A)"]
+}
+
+test "an equal length is no repeat after a weight, a tank change or a pause" {
+  gap = each("|", "_")
+  expect owners("Awl{gap}Bm") == "Aaa{gap}Bb"
+  expect owners("AwlBwm") == "AaaBbb"
+  expect doubts("AlwBm") == ["missed_scan(A)", "length_was_owed(AB)"]
+}
+
 test "reprints count as one weighing, even if the fish is scanned among them" {
   script = each("Awrl", "Awrrrl", "AwArl", "AAwrAArAl")
   expect handled(script) == "A"
@@ -293,7 +320,7 @@ fn keeps_owners(before: Str, after: Str) -> Bool {
 }
 
 test "a reprint costs no fish a measurement that it would have had without it" {
-  ending = each("", "l", "Awl")
+  ending = each("", "l", "Awl", "Am")
   for start in scripts_with_reprints() {
     script = start + ending
     (marks, without) = (owners(script).replace("=", ""), replace_reprints(script, ""))
@@ -308,7 +335,7 @@ test "a reprint costs no fish a measurement that it would have had without it" {
 }
 
 test "a record keeps all that it would have if each reprint were a second weight" {
-  ending = each("", "l", "Awl")
+  ending = each("", "l", "Awl", "Am")
   for start in scripts_with_reprints() {
     script = start + ending
     uncounted = replace_reprints(script, "w")

@@ -169,7 +169,17 @@ spec fn is_in_hand(events: [Event], handling: Handling, turn: Turn, position: In
     and handling.length is none
     and last_scanned(events, handling.start) != some(handling.tag)
     and not may_be_in_hand(events, handling.tag, handling.start)
-    and (if follows_weight(events, handling.start) { turn.unfinished_before is not none })
+}
+
+// Whether the turn that ends at `end` has this ending.
+spec fn is_ending(events: [Event], ending: Ending, end: Int) -> Bool {
+  match ending {
+    :on_scale(weights) => {
+      follows_weight(events, end)
+        and every amount: Amount { weights.has(amount) == awaits_length(events, amount, end) }
+    }
+    :on_board(length) => length_at(events, end - 1) == some(length)
+  }
 }
 
 // Whether the last event before `position`, apart from any damage, is a measurement.
