@@ -1232,3 +1232,37 @@ test "a fish doesn't get the length of one that's still on the board" with scena
     """
   expect_report(input, report)
 }
+
+test "noise doesn't split a handling in two" with scenarios {
+  input = """
+    TANK R1
+    2027-01-07 08:14:05 985.121002345678
+    2027-01-07 08:14:10 250.4 g
+    2027-01-07 08:14:15 x?z
+    2027-01-07 08:14:20 985.121002345678
+    2027-01-07 08:14:25 281 mm
+    2027-01-07 08:14:30 985.121002345701
+    2027-01-07 08:14:35 198 g
+    2027-01-07 08:14:40 262 mm
+    """
+  report = """
+    Growth histories: 2 fish, 2 handlings
+    Tag               Time                 Line  Tank  Weight g  Gain g  g/day  Length mm  Gain mm  mm/day
+    985.121002345678  2027-01-07 08:14:05     2  R1       250.4                       281
+    985.121002345701  2027-01-07 08:14:30     7  R1         198                       262
+
+    Uncertain measurements: 0
+    (none)
+
+    Settled by hand: 1
+    Time                 Line  Tank  Amount  Unit  Decision
+    2027-01-07 08:14:25     6  R1       281  mm    985.121002345678
+    """
+  with_tool(() => {
+    expect run_settled(input, "2027-01-07 08:14:25 281 mm = 985.121002345678") == CommandResult {
+      exit_code: 1,
+      stdout: "{report}\n",
+      stderr: "trout: line 4: expected a tag, a weight, a length or TANK and a name\n",
+    }
+  })
+}
