@@ -93,3 +93,17 @@ test "nothing is paired across a tank line that's joined to any comment or name"
   expect input.events[1..3] == [:tank_change(none), :damage]
   expect pairing.pair(input.events).uncertain.size == 1
 }
+
+// Returns the fish and the time of each record.
+fn records(lines: [Text]) -> List<(Tag, Moment)> {
+  events = read_lines(lines).events
+  pairing.pair(events).handlings.map(handling => (handling.tag, events[handling.start].stamp().at))
+}
+
+test "a garbled line neither adds a record nor loses one, wherever it comes" {
+  position = each(0..7)
+  for script in all_scripts() {
+    lines = lines_of(script)
+    expect records(lines[..position] + ["985.00"] + lines[position..]) == records(lines)
+  }
+}

@@ -20,11 +20,13 @@ pub type Step =
   | wobble(Fish)  // Another fish has two weights, this one is scanned, and the first comes again.
   | remeasure     // The board prints its last length again.
   | linger(Fish)  // Another fish is measured, this one is scanned, and the board prints again.
+  | noisy(Fish)   // All three steps, with a garbled line and a second scan before the length.
   | new_tank
   | garbled_tank
   | garbled_line
   | skipped_lines
   | days_pass
+  | night_falls(u8)  // After a pause, midnight comes within the next ten lines.
 
 pub type Steps = List<Step> where it.size <= 30
 
@@ -108,6 +110,9 @@ fn Model.take_step(edit self, step: Step) {
     ] {
       @take_step(each)
     }
+    :noisy(fish) => for each in [Step.scan(fish), :weigh, :garbled_line, :scan(fish), :measure] {
+      @take_step(each)
+    }
     :new_tank => {
       @tank = "Pond {@line}"
       @write("TANK {@tank}")
@@ -124,6 +129,10 @@ fn Model.take_step(edit self, step: Step) {
     :skipped_lines => for line in ["US,+00261.0  g", "0 mm", "# TANK 9", ""] { @write(line) }
     :days_pass => {
       @now += 72h
+      @clear_bench()
+    }
+    :night_falls(lines) => {
+      @now = Moment.from_seconds((@now.seconds() / 86_400 + 2) * 86_400 - 1 - lines % 10)
       @clear_bench()
     }
   }
@@ -166,7 +175,10 @@ fn Model.scan(edit self, fish: Fish) {
     if ends_on_measurement(@undamaged_turn) { @undamaged_turn = "" }
   }
 
-  if not @turn.contains(fish.letter) {
+  has_record = @undamaged_turn.contains(fish.letter)
+    and @records.last_where(record => record.fish == fish) is some(last)
+    and stamp(last.at)[..10] == stamp(@now)[..10]
+  if not @turn.contains(fish.letter) and not has_record {
     @records.push(Record { fish, at: @now, line: @line, tank: @tank, weight: none, length: none })
   }
 

@@ -1,6 +1,7 @@
 // Decides which fish each measurement belongs to. Events are named by their position in the list.
 part pairing_terms, pairing_lemmas
 
+import time
 import ./capture { Event, Measurement }
 import ./devices { Amount, Kind }
 import ./tags { Tag }
@@ -216,6 +217,10 @@ pub fn pair(events: [Event]) -> Pairing {
   // The records are in the order of their scans, and a fish has only one for as long as nothing
   // comes but its own scans and measurements.
   claim are_separate(events, result.handlings)
+
+  // Scanning a fish that may still be in hand starts no second record on one date, whatever lines
+  // were damaged.
+  claim splits_no_handling(events, result.handlings)
 
   // A record has the tank of its scan, and an uncertain measurement has its own.
   claim every handling in result.handlings { handling.tank == tank_at(events, handling.start) }

@@ -97,6 +97,14 @@ spec fn length_at(events: [Event], position: Int) -> Amount? {
   if measurement.kind == :length { measurement.amount } else { none }
 }
 
+pub spec fn date_at(events: [Event], position: Int) -> time.Date? {
+  match events.get(position) {
+    some(:scan(scan)) => time.date(scan.at)
+    some(:measurement(measurement)) => time.date(measurement.at)
+    else => none
+  }
+}
+
 // The last fish to be scanned before `end`, if there has been no tank change or pause since.
 spec fn last_scanned(events: [Event], end: Int) -> Tag? {
   decreases end
@@ -274,6 +282,25 @@ spec fn are_separate(events: [Event], handlings: [Handling]) -> Bool {
     every i in 0..j {
       handlings[i].start < later.start
         and not is_uninterrupted(events, handlings[i], later.start + 1)
+    }
+  }
+}
+
+// Whether the handling at `index` is that fish's last before the one at `end`.
+spec fn is_last_record(handlings: [Handling], tag: Tag, index: Int, end: Int) -> Bool {
+  0 <= index < end <= handlings.size
+    and handlings[index].tag == tag
+    and every i in index + 1..end { handlings[i].tag != tag }
+}
+
+// Whether a fish that may still be in hand only has a new record where its last has another date.
+spec fn splits_no_handling(events: [Event], handlings: [Handling]) -> Bool {
+  every j, later in handlings {
+    every i in 0..j {
+      if may_be_in_hand(events, later.tag, later.start)
+          and is_last_record(handlings, later.tag, i, j) {
+        date_at(events, handlings[i].start) != date_at(events, later.start)
+      }
     }
   }
 }

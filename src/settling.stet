@@ -5,7 +5,7 @@ import time
 import ./capture { Event }
 import ./decisions { Decision, Decisions, Place, Verdict }
 import ./naming
-import ./pairing { Handling, Pairing, is_reading, mentions, owns, tank_at }
+import ./pairing { Handling, Pairing, date_at, is_reading, mentions, owns, tank_at }
 import ./tags { Tag }
 
 pub table Fault  | message: Str {

@@ -83,14 +83,6 @@ spec fn carries_out(events: [Event], entry: Settled, decision: Decision) -> Bool
     and entry.verdict == decision.verdict
 }
 
-spec fn date_at(events: [Event], position: Int) -> time.Date? {
-  match events.get(position) {
-    some(:scan(scan)) => time.date(scan.at)
-    some(:measurement(measurement)) => time.date(measurement.at)
-    else => none
-  }
-}
-
 // Whether the measurement at `position` is in one of that fish's records of the same date.
 spec fn is_given(events: [Event], handlings: [Handling], position: Int, tag: Tag) -> Bool {
   any handling in handlings {
