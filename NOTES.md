@@ -59,6 +59,8 @@
   missed or garbled doesn't count, and nor does one that was scanned together with it.
 - A damaged line may have been only noise, so it doesn't let a fish that may still be in hand begin
   again. After scan A, weight, damaged line, length, scan A, the next weight is uncertain.
+- Scanning a fish that may still be in hand starts no new record, whatever lines were damaged. The
+  exception is its first scan in a turn that damage began, if its last record has another date.
 - A fish that's scanned and gets no measurement still has a record, with empty cells.
 - Every tank line clears the bench, even if it names the same tank. So a worker can type one to
   redo a fish.

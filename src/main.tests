@@ -1266,3 +1266,30 @@ test "noise doesn't split a handling in two" with scenarios {
     }
   })
 }
+
+test "a fish in hand gets a new record only after damage, and on another date" with scenarios {
+  with_tool(() => {
+    between = each("noise", "# a comment")
+    input = """
+      2027-01-07 23:59:50 985.000000000001
+      2027-01-07 23:59:55 250 g
+      2027-01-07 23:59:58 {between}
+      2027-01-08 00:00:02 985.000000000001
+      2027-01-08 00:00:05 281 mm
+      2027-01-08 00:00:08 noise
+      2027-01-08 00:00:10 985.000000000001
+      """
+    expect printed_rows("histories", input)[1..].map(row => row[2]).join(" ")
+      == if between == "noise" { "1 4" } else { "1 7" }
+  })
+}
+
+test "fish that are scanned again after damage are named from their new scans" with scenarios {
+  with_tool(() => {
+    scans = List.filled_by(5, n => "985.00000000000{n}")
+    input = stamped(scans + ["250 g", "noise"] + scans.reversed() + ["251 g"])
+    output = run_command("", input: input).stdout.replace("985.00000000000", "#")
+    expect output.starts_with("Growth histories: 5 fish, 5 handlings\n")
+    expect output.ends_with("  #3 or #2 or #1 or #0 or another since line 8\n")
+  })
+}

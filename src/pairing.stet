@@ -2,7 +2,7 @@
 part pairing_terms, pairing_lemmas
 
 import time
-import ./capture { Event, Measurement }
+import ./capture { Event, Measurement, Scan }
 import ./devices { Amount, Kind }
 import ./tags { Tag }
 
@@ -21,7 +21,7 @@ pub table Reason  | message: Str {
 }
 
 // A measurement that's given to no fish. The scanned fish that it may belong to are those of the
-// handlings in `candidates_from..candidates_to`.
+// pairing's scans in `candidates_from..candidates_to`.
 pub data Uncertain {
   measurement: Size,
   tank: Text?,
@@ -35,6 +35,7 @@ pub data Pairing {
   handlings: List<Handling> = [],
   uncertain: List<Uncertain> = [],
   reprints: List<Size> = [],
+  scans: List<Scan> = [],  // Each fish's first in each turn, whether or not it started a record.
 }
 
 // How far a turn has come through the steps: scan, weigh, measure.
@@ -45,17 +46,17 @@ type Ending =
   | on_scale(List<Amount>)  // It's also owed a length.
   | on_board(Amount)
 
-data TurnBefore { first_handling: Size, ending: Ending }
+data TurnBefore { first_scan: Size, ending: Ending }
 
 // A run of scans and the measurements that follow it. A turn that goes well has one fish.
 type Turn {
-  first_handling: Size,
+  first_scan: Size,
   before: TurnBefore? = none,
   fish: Set<Tag> = Set(),
 
-  // The fish whose next scan may be a late double scan. If damage began this turn, it may have been
-  // only noise, so they can include fish of earlier turns.
-  in_hand: Set<Tag> = Set(),
+  // The fish whose next scan may be a late double scan, each with the date of its last record. If
+  // damage began this turn, it may have been only noise, so they can include fish of earlier turns.
+  in_hand: Map<Tag, time.Date> = Map(),
   has_damage: Bool = false,
   has_repeat: Bool = false,  // Its first measurement repeated a weight of the turn before.
   progress: Progress = :scanned,
@@ -99,24 +100,20 @@ fn Turn.doubt(self, next: Measurement) -> Reason? {
 
 fn Turn.first_candidate(self, next: Measurement) -> Size {
   if (@has_repeat or @length_doubt(next) is not none) and @before is some(before) {
-    before.first_handling
+    before.first_scan
   } else {
-    @first_handling
+    @first_scan
   }
 }
 
 // Returns the turn that follows this one's last measurement.
-fn Turn.next(take self, last: Measurement, first_handling: Size) -> Turn {
+fn Turn.next(take self, last: Measurement, first_scan: Size) -> Turn {
   ending = match last.kind {
     :weight => Ending.on_scale(@weights)
     :length => :on_board(last.amount)
   }
 
-  Turn {
-    first_handling,
-    before: TurnBefore { first_handling: @first_handling, ending },
-    in_hand: @in_hand,
-  }
+  Turn { first_scan, before: TurnBefore { first_scan: @first_scan, ending }, in_hand: @in_hand }
 }
 
 // If the event before `position` is a measurement, returns it.
@@ -227,10 +224,10 @@ pub fn pair(events: [Event]) -> Pairing {
   claim every entry in result.uncertain { is_listed_truly(events, entry) }
 
   var handlings = List<Handling>(), uncertain = List<Uncertain>(), reprints = List<Size>()
-  var tank: Text? = none
-  var turn = Turn { first_handling: 0 }
+  var scans = List<Scan>(), tank: Text? = none
+  var turn = Turn { first_scan: 0 }
   for position, event in events {
-    invariant turn.first_handling + turn.fish.size == handlings.size
+    invariant if turn.fish.size > 0 and not turn.has_damage { handlings.size > 0 }
     invariant every handling in handlings { is_sound(events, handling, position) }
     invariant every i: Int {
       mentions(Pairing { handlings, uncertain, reprints }, i)
@@ -259,7 +256,7 @@ pub fn pair(events: [Event]) -> Pairing {
     }
 
     invariant if turn.fish.size == 1 and not turn.has_damage and turn.progress != :finished {
-      turn.has_repeat or is_in_hand(events, handlings[turn.first_handling], turn, position)
+      turn.has_repeat or is_in_hand(events, handlings[handlings.size - 1], turn, position)
     }
 
     invariant every tag: Tag {
@@ -267,7 +264,7 @@ pub fn pair(events: [Event]) -> Pairing {
     }
 
     invariant every tag in turn.fish { turn.in_hand.has(tag) }
-    invariant every tag in turn.in_hand { turn.has_damage or turn.fish.has(tag) }
+    invariant every tag, _ in turn.in_hand { turn.has_damage or turn.fish.has(tag) }
     invariant if last_scanned(events, position) is some(tag) { turn.in_hand.has(tag) }
     invariant if follows_measurement(events, position) and just_measured(events, position) is none {
       turn.fish.size == 0
@@ -281,6 +278,15 @@ pub fn pair(events: [Event]) -> Pairing {
     invariant every handling in handlings { handling.tank == tank_at(events, handling.start) }
     invariant every entry in uncertain { is_listed_truly(events, entry) }
     invariant are_separate(events, handlings)
+    invariant splits_no_handling(events, handlings)
+    invariant every tag, date in turn.in_hand {
+      every i, handling in handlings {
+        if is_last_record(handlings, tag, i, handlings.size) {
+          date_at(events, handling.start) == some(date)
+        }
+      }
+    }
+
     invariant every handling in handlings {
       if is_uninterrupted(events, handling, position) { turn.fish.has(handling.tag) }
     }
@@ -304,7 +310,7 @@ pub fn pair(events: [Event]) -> Pairing {
     invariant if turn.progress == :scanned { not turn.has_repeat }
     invariant if turn.fish.size == 0 and not turn.has_damage { turn.before is none }
     invariant if turn.fish.size == 1 and not turn.has_damage and turn.progress == :scanned {
-      spec start = handlings[turn.first_handling].start
+      spec start = handlings[handlings.size - 1].start
       match turn.before {
         some(before) => begins_turn(events, start) and is_ending(events, before.ending, start)
         none => start == 0 or events[start - 1] is :tank_change(_) | :pause
@@ -325,7 +331,7 @@ pub fn pair(events: [Event]) -> Pairing {
         turn.fish.size == 1
           and not turn.has_damage
           and turn.progress == :scanned
-          and handlings[turn.first_handling].start == start
+          and handlings[handlings.size - 1].start == start
       }
     }
 
@@ -349,21 +355,23 @@ pub fn pair(events: [Event]) -> Pairing {
       :scan(scan) => {
         // A double scan doesn't begin a turn, or it would take the weight of a fish that's missed.
         if not turn.in_hand.has(scan.tag) {
-          if just_measured(events, position) is some(last) {
-            turn = turn.next(last, handlings.size)
-          }
+          if just_measured(events, position) is some(last) { turn = turn.next(last, scans.size) }
 
-          if turn.fish.is_empty() { turn.in_hand = Set() }
-          turn.in_hand.add(scan.tag)
+          if turn.fish.is_empty() { turn.in_hand = Map() }
           turn.on_scale = none
         }
 
         if turn.fish.add(scan.tag) {
-          handlings.push(Handling { tag: scan.tag, tank, start: position })
+          scans.push(scan)
+          date = time.date(scan.at)
+          if turn.in_hand.get(scan.tag) != date {
+            turn.in_hand[scan.tag] = date
+            handlings.push(Handling { tag: scan.tag, tank, start: position })
+          }
         }
       }
       :damage => {
-        if just_measured(events, position) is some(last) { turn = turn.next(last, handlings.size) }
+        if just_measured(events, position) is some(last) { turn = turn.next(last, scans.size) }
         turn.has_damage = true
         turn.on_scale = none
       }
@@ -378,12 +386,12 @@ pub fn pair(events: [Event]) -> Pairing {
             tank,
             reason,
             candidates_from: turn.first_candidate(measurement),
-            candidates_to: handlings.size,
+            candidates_to: scans.size,
           })
         } else {
           match kind {
-            :weight => handlings[turn.first_handling].weight = position
-            :length => handlings[turn.first_handling].length = position
+            :weight => handlings[handlings.size - 1].weight = position
+            :length => handlings[handlings.size - 1].length = position
           }
         }
 
@@ -397,11 +405,11 @@ pub fn pair(events: [Event]) -> Pairing {
       }
       :tank_change(name) => {
         tank = name
-        turn = Turn { first_handling: handlings.size }
+        turn = Turn { first_scan: scans.size }
       }
-      :pause => turn = Turn { first_handling: handlings.size }
+      :pause => turn = Turn { first_scan: scans.size }
     }
   }
 
-  Pairing { handlings, uncertain, reprints }
+  Pairing { handlings, uncertain, reprints, scans }
 }

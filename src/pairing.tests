@@ -1,4 +1,4 @@
-import ./capture { Measurement, Scan }
+import ./capture { Measurement }
 
 // A script has a letter for each event. Capitals are scans of fish, w is a new weight, r a repeat
 // of the last weight, f the script's first weight again, l a new length, m a repeat of the last
@@ -29,6 +29,10 @@ fn events_of(script: Str) -> List<Event> {
 
 fn letter_of(handling: Handling) -> u8 { u8(handling.tag.serial) }
 
+fn candidates_of(pairing: Pairing, entry: Uncertain) -> List<u8> {
+  pairing.scans[entry.candidates_from..entry.candidates_to].map(scan => u8(scan.tag.serial))
+}
+
 // Returns the script with each measurement replaced by its fish's letter in lower case, by ! if
 // it's uncertain, or by = if it's a reprint.
 fn owners(script: Str) -> Text {
@@ -52,7 +56,7 @@ fn handled(script: Str) -> Text {
 fn doubts(script: Str) -> List<Text> {
   pairing = pair(events_of(script))
   pairing.uncertain.map(entry => {
-    candidates = pairing.handlings[entry.candidates_from..entry.candidates_to].map(letter_of)
+    candidates = candidates_of(pairing, entry)
     "{entry.reason.name}({candidates.utf8_lossy()})"
   })
 }
@@ -112,6 +116,17 @@ test "a damaged line doesn't let a fish that was mixed up with another begin aga
   expect owners("AwlABw?lAwl") == "AaaAB!?!A!!"
   expect owners("ABw?lCwlAwl") == "AB!?!CccAaa"
   expect owners("Awl?BwlAwl") == "Aaa?B!!Aaa"
+}
+
+test "a fish that's scanned again after damage has one record, and is still named" {
+  expect handled(each("Aw?Al", "Aw?lAw", "Aw?Aw?Al", "Awl??AAw")) == "A"
+
+  // An owed length names the turn before as well. The report prints such a fish once.
+  expect doubts("Aw?Al") == ["damage(AA)"] and doubts("Awl??AAw") == ["damage(A)"]
+  expect handled("ABw?Bl") == "AB" and doubts("ABw?Bw") == ["several_scans(AB)", "damage(B)"]
+  expect doubts("Aw?AwBl") == ["damage(A)", "length_was_owed(AB)"]
+  expect handled(each("Aw?BAl", "Aw?BwAl")) == "ABA"
+  expect handled(each("Aw|?Al", "Aw_?Al")) == "AA"
 }
 
 test "a length between one fish's weight and the next's may be either's" {
@@ -267,7 +282,7 @@ test "with one slip for each fish, an uncertain measurement names its own, if th
 
   pairing = pair(events_of(script))
   for entry in pairing.uncertain {
-    candidates = pairing.handlings[entry.candidates_from..entry.candidates_to].map(letter_of)
+    candidates = candidates_of(pairing, entry)
     owner = truth[entry.measurement]
     expect candidates.has(owner) == script.has(owner)
   }
@@ -286,7 +301,7 @@ test "a fish that's still on the scale gives no other its numbers, and is named 
 
   pairing = pair(events_of(script))
   for entry in pairing.uncertain {
-    candidates = pairing.handlings[entry.candidates_from..entry.candidates_to].map(letter_of)
+    candidates = candidates_of(pairing, entry)
     if before.size < entry.measurement < next_turn { expect candidates.has('B') }
   }
 }

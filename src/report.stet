@@ -164,18 +164,16 @@ fn Report.uncertain_row(self, entry: Uncertain) -> List<Text> {
 }
 
 fn Report.named_candidates(self, entry: Uncertain) -> List<Tag> {
-  handlings = @pairing.handlings[entry.candidates_from..entry.candidates_to]
+  scans = @pairing.scans[entry.candidates_from..entry.candidates_to]
   var named = List<Tag>()
-  for handling in handlings.last_items(max_named_candidates) { named.push_unique(handling.tag) }
+  for scan in scans.last_items(max_named_candidates) { named.push_unique(scan.tag) }
   named
 }
 
 fn Report.candidates(self, entry: Uncertain) -> Text {
-  handlings = @pairing.handlings[entry.candidates_from..entry.candidates_to]
+  scans = @pairing.scans[entry.candidates_from..entry.candidates_to]
   var names = @named_candidates(entry).map(tag => tag.spell(@spelling))
-  if handlings.size > max_named_candidates {
-    names.push("another since line {@events[handlings[0].start].stamp().line}")
-  }
+  if scans.size > max_named_candidates { names.push("another since line {scans[0].line}") }
 
   names.join(" or ")
 }

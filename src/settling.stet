@@ -22,7 +22,7 @@ pub data WrongDecisions { mistakes: List<Mistake> }
 // A measurement that a decision named, and the tank that it was made in.
 pub data Settled { measurement: Size, tank: Text?, verdict: Verdict }
 
-// The records that decisions started come last, so an uncertain measurement keeps its candidates.
+// The records that decisions started come last.
 pub data Settlement { pairing: Pairing, settled: List<Settled> }
 
 // Fails with every wrong decision, in the order of their files and lines.
@@ -64,8 +64,9 @@ pub fn settle(events: [Event], paired: Pairing, file: Decisions) -> Settlement {
   }
 
   claim if succeeds {
-    result.pairing.uncertain
-      == paired.uncertain.filter(entry => not is_settled(result.settled, entry.measurement))
+    result.pairing.scans == paired.scans
+      and result.pairing.uncertain
+        == paired.uncertain.filter(entry => not is_settled(result.settled, entry.measurement))
   }
 
   claim if succeeds {
@@ -184,7 +185,12 @@ pub fn settle(events: [Event], paired: Pairing, file: Decisions) -> Settlement {
   uncertain = paired.uncertain.filter(entry => not found.named.has(entry.measurement))
   reprints = paired.reprints.filter(position => not found.named.has(position))
   Settlement {
-    pairing: Pairing { handlings: take records.handlings, uncertain, reprints },
+    pairing: Pairing {
+      handlings: take records.handlings,
+      uncertain,
+      reprints,
+      scans: paired.scans,
+    },
     settled,
   }
 }

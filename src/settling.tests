@@ -166,3 +166,8 @@ test "a wrong decision still takes its weighing, but one for a taken weighing fi
   expect mistakes("ABwr", "2C 3B") == [(1, :never_scanned), (2, :another_fish)]
   expect mistakes("AwrlwB", "2B 4B") == [(1, :another_fish)]
 }
+
+test "after damage, a fish that's scanned again still has one record to fill" {
+  expect records("Aw?Al", "4A") == "A0:14"
+  expect mistakes(each("Aw?Aw", "Al?Al"), "4A") == [(1, :already_has)]
+}
