@@ -105,3 +105,33 @@ awk 'BEGIN { for (line = 0; line < 20000; line++) print "2027-01-01 08:00:00 250
 grep -q '^985.000000000001 .* 250 .* 281$' out
 grep -qx 'Uncertain measurements: 0' out
 tail -n 1 out | grep -q ' 20002 .* discard$'
+
+# The same decisions, in 20 files.
+split -l 1000 decisions part_
+set --
+for file in part_*; do set -- "$@" --settle "$file"; done
+"$PROGRAM" restless "$@" | cmp - out
+
+# One fish has 375,000 different weights, and the next has the first of them and as many more.
+awk 'BEGIN {
+  for (fish = 1; fish <= 2; fish++) {
+    print "2027-01-01 08:00:00 985.00000000000" fish
+    for (weight = 1; weight <= 375000; weight++) print "2027-01-01 08:00:00 " weight " g"
+  }
+}' > wavering
+
+"$PROGRAM" wavering --csv uncertain > out
+[ "$(grep -c 'may still be on the scale' out)" = 375000 ]
+
+# One fish is scanned again after each of 250,000 damaged lines, and still has one record.
+awk 'BEGIN {
+  for (turn = 0; turn < 250000; turn++) {
+    print "2027-01-01 08:00:00 985.000000000001\n2027-01-01 08:00:00 281 mm\nnoise"
+  }
+}' > noisy
+
+code=0
+"$PROGRAM" noisy > out 2> err || code=$?
+[ "$code" = 1 ]
+grep -qx 'Growth histories: 1 fish, 1 handling' out
+grep -qx 'Uncertain measurements: 249,999' out
