@@ -335,7 +335,7 @@ fn keeps_owners(before: Str, after: Str) -> Bool {
 }
 
 test "a reprint costs no fish a measurement that it would have had without it" {
-  ending = each("", "l", "Awl", "Am")
+  ending = each("", "l", "Awl", "Am", "Dfl")
   for start in scripts_with_reprints() {
     script = start + ending
     (marks, without) = (owners(script).replace("=", ""), replace_reprints(script, ""))
