@@ -2,12 +2,10 @@
 
 ## Open questions about the spec
 
-- Is the third of 250.4 g, 250.5 g, 250.4 g a reprint? For now it isn't, since it differs from the
-  weight just before it, which may be another fish's. It stays on the uncertain list.
-- Should an older decision still be able to give a fish a length, where that fish now has the one
-  that followed its reprint? For now it's refused until that one is discarded, because of rule 7.
-  The same goes for a length that's printed twice at one time, since a decision names the uncertain
-  one first.
+- Should a repeat reach back past a damaged line that's among one fish's weights? After scan A,
+  250.4 g, a damaged line, 250.5 g, scan B, 250.4 g, B gets 250.4 g, though without that line it's
+  uncertain. For now it doesn't, since damage begins a turn, and rule 6 gives way only to a weight
+  from the one turn before.
 
 ## Rules that must always hold
 
@@ -25,7 +23,7 @@
    The exceptions are a weight that repeats one from the turn before, as in rule 4, and a decision.
 7. A decision moves only the measurement that it names. Every other stays in its record, or on the
    uncertain list with its reason.
-8. A reprint never costs a fish its length.
+8. A reprint never costs a fish its length, except by preventing a pause.
 9. Counting a reprint with its weighing takes no measurement out of a record, and changes nothing in
    a capture that has no reprints.
 10. Every decision in every file is carried out or named as wrong.
@@ -40,7 +38,7 @@
   and so is a weight after the length, and any length after either of those.
 - A reprint has exactly the amount of the weight just before it, with nothing between them but
   skipped lines and scans of a fish that may still be in hand. That weight may be uncertain, for any
-  reason.
+  reason. So the third of 250.4 g, 250.5 g, 250.4 g is no reprint.
 - A turn ends when a measurement is directly followed by a new fish's scan or a damaged line. That
   includes a reprint, so after scan A, weight, scan A, reprint, scan B, B gets its own numbers.
 - A reprint ends a silence, like any weight. So there's no pause where only leaving it out would
@@ -91,15 +89,15 @@
   reprints still have no row. If it names a reprint, the first stays where it is.
 - `discard` is in lower case. A line of decisions with a carriage return inside it can't be read,
   even if that's in a comment, since it may hide a decision.
-- A weighing's fish is the one that keeps or is given the earliest of its lines. A decision that
-  gives a later line to another fish is wrong.
-- A decision whose tag is never scanned, or whose record is full, still takes its measurement and its
-  weighing, so that the other decisions are judged as they will be once it's corrected.
+- A reprint can be given to a fish while its weighing's first line is still uncertain. It can also
+  be given to the fish that has an earlier line, if it joins another of that fish's records.
+- A decision whose tag is never scanned, or whose record is full, still takes its measurement and
+  its weighing, so that the other decisions are judged as they will be once it's corrected.
 - If two decisions give one record the same kind of measurement, the wrong one is the one whose
   measurement is later in the capture.
-- Wrong decisions are named in the order of their files and lines, with one reason each. A tag that's
-  never scanned comes before a weighing that another fish has, and that comes before a full record.
-  The capture's damaged lines aren't named on that run.
+- Wrong decisions are named in the order of their files and lines, with one reason each. A tag
+  that's never scanned comes before a weighing that another fish has, and that comes before a full
+  record. The capture's damaged lines aren't named on that run.
 - A file of decisions that's given twice is read twice. If any can't be read, only the first such
   file is named.
 - For a decision's record and the worksheet's `last`, "before", "after" and "last" go by the

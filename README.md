@@ -8,7 +8,7 @@ history, and then the measurements whose fish is uncertain. It never guesses bet
     tmp/main examples/capture.txt --tags hex --max-pause 45s
     tmp/main examples/capture.txt --csv histories             # or --csv uncertain, or --csv settled
     tmp/main examples/capture.txt --worksheet > decisions.txt # then remove a # to decide
-    tmp/main examples/capture.txt --settle decisions.txt
+    tmp/main examples/capture.txt --settle decisions.txt      # --settle can be repeated
 
 With no file it reads standard input, so several days' captures can be joined with `cat`, oldest
 first. It exits with 0, with 1 if some lines were damaged (it names them, and still prints the
@@ -45,9 +45,12 @@ A fish is scanned, weighed and then measured. A tank line, or a pause of over tw
 | scan A, scan B, weight | Uncertain: it's A's or B's |
 | scan A, weight, scan B, length | A has its weight. The length is A's or B's |
 | scan A, weight, scan B, the same weight | A has its weight, and may still be on the scale. The second is A's or B's, and so is all that's measured before the next fish |
+| scan A, weight, a different weight, scan B, the first again | The same: B's first weight is a repeat if it equals any of A's that no length followed |
+| scan A, weight, length, scan B, the same length | A has both, and may still be on the board. The second length is A's or B's, and the rest of B's turn is uncertain |
 | scan A, weight, length, weight | The second weight is uncertain, since a scan may have been missed |
 | scan A, tank line or pause, weight | Uncertain: no fish was scanned |
 | scan A, damaged line, weight | Uncertain: that line may have been another fish's scan |
+| scan A, weight, damaged line, scan A, length | One record for A, unless the date changed between its scans. The length is uncertain |
 
 A *reprint* is a weight that the scale prints again before any length, with exactly the same amount
 in any unit. There may be several, and the fish may be scanned again among them. They count as one
@@ -56,7 +59,8 @@ another fish's scan, a damaged line, a tank line or a pause is no reprint.
 
 ## Settling doubts
 
-`--settle FILE` reads one decision per line. Empty lines, and text from `#` on, are skipped.
+`--settle FILE` reads one decision per line. Empty lines, and text from `#` on, are skipped. Repeat
+the option to read several files, in the order given, as one list.
 
     2027-02-06 09:02:58 243.5 g = 985.121002345701
     2027-02-06 09:03:30 279 mm = discard
@@ -73,8 +77,14 @@ there's none, it starts a record with its own time, line and tank, which later o
 use the settled histories, and the report ends with a third list, `Settled by hand`.
 
 A decision is wrong if it can't be read, no measurement is left for it to name, its tag is scanned
-nowhere in the capture, or its record already has a measurement of that kind. Then there's no
-report, and each wrong one is named as `decision line N`.
+nowhere in the capture, another fish has that weighing, or its record already has a measurement of
+that kind. Then there's no report, and each wrong one is named as `decision line N`, or with several
+files as `feb.txt: decision line N`.
+
+A weighing belongs to the fish that keeps or is given the earliest of its lines, reprints included.
+A decision names one line, so discarding a reprint doesn't remove the weight. To move or discard a
+weight that's in a history and was reprinted at the very same time, first discard each of those
+reprints.
 
 `--worksheet` replaces the report with a block for each measurement that's still uncertain, and
 can't be used with `--csv`. Remove a `#` to decide. `last` is that fish's last measurement of that
@@ -85,8 +95,8 @@ kind from an earlier line, with its record's date.
     # 2027-02-06 09:02:58 243.5 g = 985.121002345746
     # 2027-02-06 09:02:58 243.5 g = discard
 
-For a second round, print the worksheet with `--settle` to another file, and add it to the end of
-your decisions.
+For a second round, print the worksheet with `--settle` to another file, and give that as a
+further `--settle`.
 
 ## Limits
 
@@ -94,19 +104,30 @@ your decisions.
 - One fish is handled at a time, so a crew that scans one fish ahead can get wrong records. A scan
   on release casts doubt on the next fish, and a fish that comes straight back is uncertain.
 - A weight is never given or refused because of a fish's history. If one fish isn't weighed and the
-  next isn't scanned, they look like one handling.
-- A repeated weight isn't noticed if it differs at all, or comes after a length.
+  next isn't scanned, they look like one handling, even if the scale was emptied between them.
+- A fish gets its first weight, even if that's a drip or a gross weight with the bucket.
+- A repeated weight isn't noticed if it differs at all, or a length has followed the first. Nor is
+  it if another fish's weight came between the two, or a damaged line and then a different weight.
+- A repeated length isn't noticed if it differs at all, or another measurement came between the two.
+- The third of 250.4 g, 250.5 g, 250.4 g is no reprint, and is listed as uncertain.
 - If one fish gets no length, and the next isn't scanned and weighs exactly the same, that looks
-  like a reprint. The first fish gets the second's length.
+  like a reprint, even after 0.0 g. The first fish gets the second's length.
+- A reprint ends a silence, so it can prevent a pause and leave the next fish's length uncertain.
 - After scan A, weight, scan B, the same weight, scan A, a different weight still goes to A.
 - If two of the worksheet's blocks have the same time and amount, a decision in either names the
   first. To settle the second, decide both. Likewise an earlier reprint with a block's time and
   amount is named first, though it has no block.
-- A decision from before reprints were counted is now refused if it gives a fish another length than
-  the one after its reprint, or if that length has an uncertain twin with the same time and amount.
-  Discard the length that isn't wanted.
+- An older decision that now meets a full record is refused, as when it gives a fish another length
+  than the one after its reprint, or a second weight across a damaged line. Discard the measurement
+  that isn't wanted. Where two have the same time and amount, an older decision may now name the
+  other one, with no warning.
+- If a file of decisions ends in a comment with no final newline, joining another to it with `cat`
+  hides that one's first decision. Give each its own `--settle`.
 - A line with only a time is skipped, a tag that's cut or damaged into another valid tag is another
-  fish, and a clock that's put forward is a pause.
+  fish, and a clock that's put forward is a pause. A decimal tag whose code is under 400 can read as
+  a hexadecimal one if it loses its last two digits.
+- A note such as `Tank pump is noisy` names a tank, and a day that begins with no tank line keeps
+  the tank before.
 - `TNAK 4` and a capture that's given twice are reported, and you have to correct them. Until then,
   fish stay under the tank before, or are listed twice. A decision can reach across `TNAK 4`, as it
   can across any damaged line that doesn't have "tank" in it.
@@ -144,7 +165,12 @@ before any decisions:
 - A fish gets a weight only if no other was scanned, and no line was damaged, since the last
   measurement, tank change or pause.
 - No fish gets a weight that equals the weight just before it, unless a length, a tank change or a
-  pause came between. If that repeat isn't a reprint, the records so far get no more measurements.
+  pause came between. Nor does one get a turn's first measurement if it equals any weight of the
+  turn before that no length followed. A turn ends when a measurement is directly followed by a new
+  fish's scan or a damaged line. If a repeat isn't a reprint, the records so far get no more
+  measurements.
+- No fish gets a length that equals the length just before it, unless a weight, a tank change or a
+  pause came between.
 - A fish gets no second weight or length, even if it's scanned again, until another fish has been
   scanned or there's a tank change or a pause.
 - After two fish are scanned together, scanning either again gets it no measurement, until a third
@@ -155,21 +181,24 @@ before any decisions:
   numbers, however often it's scanned or its weight is reprinted along the way. That holds if:
   - nothing else comes among those lines, not even a pause;
   - no other fish's scan or damaged line comes just before them;
-  - its first weight isn't a repeat of the weight before;
+  - its first weight isn't a repeat, as above;
   - it hasn't come straight back to the bench. It's enough that another fish was handled in this way
     in between, or that there was a tank change or a pause.
-- A fish gets no second record while only its own scans and measurements come.
+- A fish gets no second record while only its own scans and measurements come. Whatever lines are
+  damaged, one that may still be in hand gets no new record if its last has the same date.
 - Each record and each uncertain measurement has the name from the last tank change.
 
 Only tested: that a fish which isn't weighed still gets its length, that one with no measurement
-still has a record, and each uncertain measurement's reason and candidates. These are only tested
-too, on short captures with two to four fish:
+still has a record, that one in hand does get a new record after damage on another date, and each
+uncertain measurement's reason and candidates. These are only tested too, on short captures with two
+to four fish:
 
 - No fish gets another's measurement when each has one common slip, such as a double scan or a
   skipped step. That leaves out scanning the next fish early, and two fish that weigh exactly the
   same: see Limits.
-- Adding one garbled line, or giving one line the wrong hour, settles no doubt. Garbling a real scan
-  can, since that fish is then unknown.
+- Where no two amounts are equal, adding one garbled line, or giving one line the wrong hour,
+  settles no doubt. Garbling a real scan can, since that fish is then unknown.
+- Within one date, adding one garbled line neither adds a record nor loses one.
 - A reprint costs the other fish nothing, unless it prevents a pause by ending a silence. Then the
   next fish's measurements may be uncertain, where the pause would have cleared the bench.
 
@@ -177,20 +206,18 @@ too, on short captures with two to four fish:
 
 - Each measurement is in exactly one record, on the uncertain list, listed as discarded, or a
   reprint that isn't settled.
+- A weighing belongs to at most one fish, whichever of its lines are kept or given.
 - Each decision settles a measurement with its time, kind and amount, and no other is settled.
 - Every record stays. A measurement that isn't settled stays in its record, or on the uncertain list
   with its reason.
 - A measurement that's given to a fish is in one of that fish's records of the same date.
 - Nothing is paired with a scan across a tank change, or across any of the "tank" lines above.
 
-Here a reprint counts as a measurement of its own. So a decision that names one leaves the
-weighing's first line where it is: discarding a reprint doesn't remove the weight, and giving it to
-another fish can put that weight in two histories. To move or discard a weight that's in a history
-and was reprinted at the very same time, first discard each of those reprints.
+Apart from the rule about weighings, a reprint counts here as a measurement of its own.
 
-Only tested: reading a decision's line, which decisions are refused and why, which of several equal
-measurements a decision takes, which record a measurement joins and when it starts one, and all of
-the worksheet.
+Only tested: reading the files and each decision's line, which decisions are refused and why, naming
+their files and lines, which of several equal measurements a decision takes, which record a
+measurement joins and when it starts one, and all of the worksheet.
 
 **The report.** Proved: each record is one row, with its own fish's tag, line, tank, weight and
 length, and each fish has one history. Each uncertain measurement is one row, with its own line,

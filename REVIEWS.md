@@ -1,5 +1,8 @@
 # Reviews
 
+The owner has answered all 14 cases below. Cases 1, 2, 7, 8 and the first part of 10 are mended. The
+rest are accepted, and are among the limits in README.md.
+
 ## 2027-01-07, at cbd0e9f
 
 **No bug found.** Some cases that could hurt a user are listed below for the owner. Each follows
