@@ -33,8 +33,14 @@ Each device's line begins with the local date and time. Empty lines and `#` comm
 
 ## Which fish gets a measurement
 
-A fish is scanned, weighed and then measured. A tank line, or a pause of over two minutes
-(`--max-pause`), clears the bench.
+A fish is scanned, weighed and then measured. The program divides a capture into *turns*, each of
+which is a run of scans and the measurements that follow them. A turn that goes well has one fish.
+It ends when a measurement is directly followed by a new fish's scan or by a damaged line.
+
+Workers often scan a fish again, even after measuring it. So a fish counts as *in hand* from its
+scan until a new fish is scanned after a measurement, and fish that were scanned together are all in
+hand. A *new* fish is one that isn't in hand. A tank line, or a pause of over two minutes
+(`--max-pause`), clears the bench: the turn ends, no fish is in hand, and nothing carries over.
 
 | The lines | The result |
 |-|-|
@@ -56,6 +62,10 @@ A *reprint* is a weight that the scale prints again before any length, with exac
 in any unit. There may be several, and the fish may be scanned again among them. They count as one
 weighing, with the first line's time and number, so an uncertain one is listed once. A weight after
 another fish's scan, a damaged line, a tank line or a pause is no reprint.
+
+A *repeat* is a turn's first measurement when the fish before may still be on the device. It's a
+weight that equals any weight of the turn before that no length followed, or a length that equals
+the length on which that turn ended. It's uncertain, and so is the rest of its turn.
 
 ## Settling doubts
 
