@@ -1,5 +1,5 @@
 // Decides which fish each measurement belongs to. Events are named by their position in the list.
-part pairing_terms, pairing_lemmas
+part turn, pairing_terms, pairing_lemmas
 
 import time
 import ./capture { Event, Measurement, Scan }
@@ -36,84 +36,6 @@ pub data Pairing {
   uncertain: List<Uncertain> = [],
   reprints: List<Size> = [],
   scans: List<Scan> = [],  // Each fish's first in each turn, whether or not it started a record.
-}
-
-// How far a turn has come through the steps: scan, weigh, measure.
-type Progress = scanned | weighed | finished
-
-// Where a turn's fish may still be, and what that device may print again.
-type Ending =
-  | on_scale(List<Amount>)  // It's also owed a length.
-  | on_board(Amount)
-
-data TurnBefore { first_scan: Size, ending: Ending }
-
-// A run of scans and the measurements that follow it. A turn that goes well has one fish.
-type Turn {
-  first_scan: Size,
-  before: TurnBefore? = none,
-  fish: Set<Tag> = Set(),
-
-  // The fish whose next scan may be a late double scan, each with the date of its last record. If
-  // damage began this turn, it may have been only noise, so they can include fish of earlier turns.
-  in_hand: Map<Tag, time.Date> = Map(),
-  has_damage: Bool = false,
-  has_repeat: Bool = false,  // Its first measurement repeated a weight of the turn before.
-  progress: Progress = :scanned,
-  weights: List<Amount> = [],  // Those that no length has followed.
-
-  // The last weight, until a length, damage or a new fish's scan comes.
-  on_scale: Amount? = none,
-}
-
-fn Turn.is_reprint(self, next: Measurement) -> Bool {
-  next.kind == :weight and @on_scale == some(next.amount)
-}
-
-fn Turn.is_repeat(self, next: Measurement) -> Bool {
-  some(TurnBefore { ending: :on_scale(weights), .. }) = @before else return false
-  @progress == :scanned and next.kind == :weight and weights.has(next.amount)
-}
-
-// If the next measurement is a length that may be of the fish before, returns why.
-fn Turn.length_doubt(self, next: Measurement) -> Reason? {
-  if @progress != :scanned or next.kind != :length { return none }
-  before = try @before
-  match before.ending {
-    :on_scale(_) => :length_was_owed
-    :on_board(length) => if length == next.amount { :still_on_board } else { none }
-  }
-}
-
-// Returns why the next measurement can't be given to this turn's fish, or none if it can.
-fn Turn.doubt(self, next: Measurement) -> Reason? {
-  if @has_damage { return :damage }
-  if @fish.size == 0 { return :no_scan }
-  if @fish.size > 1 { return :several_scans }
-  if @has_repeat { return :still_on_scale }
-  match (@progress, next.kind) {
-    (:scanned, :weight) | (:weighed, :length) => none
-    (:scanned, :length) => @length_doubt(next)
-    (:weighed, :weight) | (:finished, _) => :missed_scan
-  }
-}
-
-fn Turn.first_candidate(self, next: Measurement) -> Size {
-  if (@has_repeat or @length_doubt(next) is not none) and @before is some(before) {
-    before.first_scan
-  } else {
-    @first_scan
-  }
-}
-
-// Returns the turn that follows this one's last measurement.
-fn Turn.next(take self, last: Measurement, first_scan: Size) -> Turn {
-  ending = match last.kind {
-    :weight => Ending.on_scale(@weights)
-    :length => :on_board(last.amount)
-  }
-
-  Turn { first_scan, before: TurnBefore { first_scan: @first_scan, ending }, in_hand: @in_hand }
 }
 
 // If the event before `position` is a measurement, returns it.
@@ -239,15 +161,15 @@ pub fn pair(events: [Event]) -> Pairing {
     }
 
     invariant every amount: Amount {
-      (turn.on_scale == some(amount)) == is_on_scale(events, amount, position)
+      (turn.reprintable == some(amount)) == is_on_scale(events, amount, position)
     }
 
     invariant every amount: Amount {
       turn.weights.has(amount) == awaits_length(events, amount, position)
     }
 
-    invariant if turn.on_scale is some(amount) { turn.weights.has(amount) }
-    invariant if turn.progress == :scanned { turn.on_scale is none }
+    invariant if turn.reprintable is some(amount) { turn.weights.has(amount) }
+    invariant if turn.progress == :scanned { turn.reprintable is none }
 
     invariant if turn.fish.size == 0 and not turn.has_damage {
       bench_was_free(events, position)
@@ -256,7 +178,7 @@ pub fn pair(events: [Event]) -> Pairing {
     }
 
     invariant if turn.fish.size == 1 and not turn.has_damage and turn.progress != :finished {
-      turn.has_repeat or is_in_hand(events, handlings[handlings.size - 1], turn, position)
+      turn.has_repeated_weight or is_in_hand(events, handlings[handlings.size - 1], turn, position)
     }
 
     invariant every tag: Tag {
@@ -307,7 +229,7 @@ pub fn pair(events: [Event]) -> Pairing {
       if handling.length is some(length) { not repeats_length(events, length) }
     }
 
-    invariant if turn.progress == :scanned { not turn.has_repeat }
+    invariant if turn.progress == :scanned { not turn.has_repeated_weight }
     invariant if turn.fish.size == 0 and not turn.has_damage { turn.before is none }
     invariant if turn.fish.size == 1 and not turn.has_damage and turn.progress == :scanned {
       spec start = handlings[handlings.size - 1].start
@@ -340,10 +262,10 @@ pub fn pair(events: [Event]) -> Pairing {
         turn.fish.size == 1
           and not turn.has_damage
           and turn.progress == :weighed
-          and turn.on_scale == weight_at(events, weight)
+          and turn.reprintable == weight_at(events, weight)
           and events[start] is :scan(scan)
           and turn.fish.has(scan.tag)
-          and turn.has_repeat == repeats_weight(events, weight)
+          and turn.has_repeated_weight == repeats_weight(events, weight)
       }
     }
 
@@ -353,33 +275,27 @@ pub fn pair(events: [Event]) -> Pairing {
 
     match event {
       :scan(scan) => {
+        kind = turn.kind_of(scan)
+
         // A double scan doesn't begin a turn, or it would take the weight of a fish that's missed.
-        if not turn.in_hand.has(scan.tag) {
-          if just_measured(events, position) is some(last) { turn = turn.next(last, scans.size) }
-
-          if turn.fish.is_empty() { turn.in_hand = Map() }
-          turn.on_scale = none
+        if kind == :new_fish and just_measured(events, position) is some(last) {
+          turn = turn.next(last, scans.size)
         }
 
-        if turn.fish.add(scan.tag) {
-          scans.push(scan)
-          date = time.date(scan.at)
-          if turn.in_hand.get(scan.tag) != date {
-            turn.in_hand[scan.tag] = date
-            handlings.push(Handling { tag: scan.tag, tank, start: position })
-          }
+        if kind.is_first_in_turn { scans.push(scan) }
+        if kind.starts_record {
+          handlings.push(Handling { tag: scan.tag, tank, start: position })
         }
+
+        turn.add_scan(scan, kind)
       }
       :damage => {
         if just_measured(events, position) is some(last) { turn = turn.next(last, scans.size) }
-        turn.has_damage = true
-        turn.on_scale = none
+        turn.add_damage()
       }
       // It stays among the events, so that the next fish's scan still follows a measurement.
       :measurement(measurement) if turn.is_reprint(measurement) => reprints.push(position)
       :measurement(measurement) => {
-        kind = measurement.kind
-        if turn.is_repeat(measurement) { turn.has_repeat = true }
         if turn.doubt(measurement) is some(reason) {
           uncertain.push(Uncertain {
             measurement: position,
@@ -389,19 +305,13 @@ pub fn pair(events: [Event]) -> Pairing {
             candidates_to: scans.size,
           })
         } else {
-          match kind {
+          match measurement.kind {
             :weight => handlings[handlings.size - 1].weight = position
             :length => handlings[handlings.size - 1].length = position
           }
         }
 
-        if kind == :weight { turn.weights.push(measurement.amount) } else { turn.weights.clear() }
-        turn.on_scale = if kind == :weight { measurement.amount } else { none }
-        turn.progress = if turn.progress == :scanned and kind == :weight {
-          :weighed
-        } else {
-          :finished
-        }
+        turn.add_measurement(measurement)
       }
       :tank_change(name) => {
         tank = name

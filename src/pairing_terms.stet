@@ -173,7 +173,7 @@ spec fn is_in_hand(events: [Event], handling: Handling, turn: Turn, position: In
   is_alone_until(events, handling, position)
     and (every tag: Tag { turn.fish.has(tag) == (tag == handling.tag) })
     and (handling.weight is none) == (turn.progress == :scanned)
-    and (if handling.weight is some(weight) { turn.on_scale == weight_at(events, weight) })
+    and (if handling.weight is some(weight) { turn.reprintable == weight_at(events, weight) })
     and handling.length is none
     and last_scanned(events, handling.start) != some(handling.tag)
     and not may_be_in_hand(events, handling.tag, handling.start)
@@ -182,11 +182,11 @@ spec fn is_in_hand(events: [Event], handling: Handling, turn: Turn, position: In
 // Whether the turn that ends at `end` has this ending.
 spec fn is_ending(events: [Event], ending: Ending, end: Int) -> Bool {
   match ending {
-    :on_scale(weights) => {
+    :weights(weights) => {
       follows_weight(events, end)
         and every amount: Amount { weights.has(amount) == awaits_length(events, amount, end) }
     }
-    :on_board(length) => length_at(events, end - 1) == some(length)
+    :length(length) => length_at(events, end - 1) == some(length)
   }
 }
 
