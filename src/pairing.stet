@@ -93,13 +93,8 @@ pub fn pair(events: [Event]) -> Pairing {
     if handling.length is some(length) { not repeats_length(events, length) }
   }
 
-  // Scanning a fish again can't get it a second weight or length, until another fish has been
-  // scanned or there has been a tank change or a pause.
-  claim every handling in result.handlings {
-    if last_scanned(events, handling.start) == some(handling.tag) { is_unmeasured(handling) }
-  }
-
-  // Nor can scanning any fish that may still be in hand, whatever lines were damaged.
+  // Scanning a fish that may still be in hand can't get it a second weight or length, whatever
+  // lines were damaged. That includes the last fish to be scanned, until a tank change or a pause.
   claim every handling in result.handlings {
     if may_be_in_hand(events, handling.tag, handling.start) { is_unmeasured(handling) }
   }
@@ -187,7 +182,6 @@ pub fn pair(events: [Event]) -> Pairing {
 
     invariant every tag in turn.fish { turn.in_hand.has(tag) }
     invariant every tag, _ in turn.in_hand { turn.has_damage or turn.fish.has(tag) }
-    invariant if last_scanned(events, position) is some(tag) { turn.in_hand.has(tag) }
     invariant if follows_measurement(events, position) and just_measured(events, position) is none {
       turn.fish.size == 0
     }
@@ -211,10 +205,6 @@ pub fn pair(events: [Event]) -> Pairing {
 
     invariant every handling in handlings {
       if is_uninterrupted(events, handling, position) { turn.fish.has(handling.tag) }
-    }
-
-    invariant every handling in handlings {
-      if last_scanned(events, handling.start) == some(handling.tag) { is_unmeasured(handling) }
     }
 
     invariant every handling in handlings {

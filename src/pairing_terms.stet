@@ -105,18 +105,6 @@ pub spec fn date_at(events: [Event], position: Int) -> time.Date? {
   }
 }
 
-// The last fish to be scanned before `end`, if there has been no tank change or pause since.
-spec fn last_scanned(events: [Event], end: Int) -> Tag? {
-  decreases end
-
-  if end <= 0 or end > events.size { return none }
-  match events[end - 1] {
-    :scan(scan) => scan.tag
-    :tank_change(_) | :pause => none
-    :measurement(_) | :damage => last_scanned(events, end - 1)
-  }
-}
-
 // The name that the last tank change before `end` gave.
 pub spec fn tank_at(events: [Event], end: Int) -> Text? {
   decreases end
@@ -175,7 +163,6 @@ spec fn is_in_hand(events: [Event], handling: Handling, turn: Turn, position: In
     and (handling.weight is none) == (turn.progress == :scanned)
     and (if handling.weight is some(weight) { turn.reprintable == weight_at(events, weight) })
     and handling.length is none
-    and last_scanned(events, handling.start) != some(handling.tag)
     and not may_be_in_hand(events, handling.tag, handling.start)
 }
 
