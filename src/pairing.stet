@@ -1,5 +1,5 @@
 // Decides which fish each measurement belongs to. Events are named by their position in the list.
-part turn, pairing_terms, pairing_lemmas
+part turn, pairing_terms, pairing_invariants, pairing_lemmas
 
 import time
 import ./capture { Event, Measurement, Scan }
@@ -55,7 +55,7 @@ pub fn pair(events: [Event]) -> Pairing {
   }
 
   // A fish only gets a weight or a length that followed its scan with no other fish in play.
-  claim every handling in result.handlings { is_sound(events, handling, events.size) }
+  claim every handling in result.handlings { was_measured_alone(events, handling, events.size) }
 
   // Nothing is paired across a tank change or a pause.
   claim every handling in result.handlings {
@@ -144,124 +144,30 @@ pub fn pair(events: [Event]) -> Pairing {
   var scans = List<Scan>(), tank: Text? = none
   var turn = Turn { first_scan: 0 }
   for position, event in events {
-    invariant if turn.fish.size > 0 and not turn.has_damage { handlings.size > 0 }
-    invariant every handling in handlings { is_sound(events, handling, position) }
-    invariant every i: Int {
-      mentions(Pairing { handlings, uncertain, reprints }, i)
-        == if 0 <= i < position and events[i] is :measurement(_) { 1 } else { 0 }
-    }
+    // The results so far keep the rules.
+    invariant accounts_for_measurements(
+      events,
+      Pairing { handlings, uncertain, reprints },
+      position,
+    )
+    invariant every handling in handlings { is_rightly_recorded(events, handling, position) }
+    invariant every entry in uncertain { is_rightly_doubted(events, entry) }
+    invariant are_separate(events, handlings) and splits_no_handling(events, handlings)
 
-    invariant every i: Size {
-      reprints.has(i) == (i < position and reprints_weight(events, i))
-    }
-
-    invariant every amount: Amount {
-      (turn.reprintable == some(amount)) == is_on_scale(events, amount, position)
-    }
-
-    invariant every amount: Amount {
-      turn.weights.has(amount) == awaits_length(events, amount, position)
-    }
-
-    invariant if turn.reprintable is some(amount) { turn.weights.has(amount) }
-    invariant if turn.progress == :scanned { turn.reprintable is none }
-
-    invariant if turn.fish.size == 0 and not turn.has_damage {
-      bench_was_free(events, position)
-        and (turn.progress == :scanned
-          or (position > 0 and events[position - 1] is :measurement(_)))
-    }
-
-    invariant if turn.fish.size == 1 and not turn.has_damage and turn.progress != :finished {
-      turn.has_repeated_weight or is_in_hand(events, handlings[handlings.size - 1], turn, position)
-    }
-
-    invariant every tag: Tag {
-      turn.in_hand.has(tag) == may_be_in_hand(events, tag, position)
-    }
-
-    invariant every tag in turn.fish { turn.in_hand.has(tag) }
-    invariant every tag, _ in turn.in_hand { turn.has_damage or turn.fish.has(tag) }
-    invariant if follows_measurement(events, position) and just_measured(events, position) is none {
-      turn.fish.size == 0
-    }
-
-    invariant if turn.fish.size == 0 and not follows_measurement(events, position) {
-      turn.in_hand.size == 0
-    }
-
+    // The tank and the turn are true to the events.
     invariant tank == tank_at(events, position)
-    invariant every handling in handlings { handling.tank == tank_at(events, handling.start) }
-    invariant every entry in uncertain { is_listed_truly(events, entry) }
-    invariant are_separate(events, handlings)
-    invariant splits_no_handling(events, handlings)
-    invariant every tag, date in turn.in_hand {
-      every i, handling in handlings {
-        if is_last_record(handlings, tag, i, handlings.size) {
-          date_at(events, handling.start) == some(date)
-        }
-      }
-    }
+    invariant turn.knows_weights(events, position)
+    invariant turn.knows_fish_in_hand(events, position)
+    invariant turn.knows_empty_bench(events, position)
 
-    invariant every handling in handlings {
-      if is_uninterrupted(events, handling, position) { turn.fish.has(handling.tag) }
-    }
+    // The turn is true to the records.
+    invariant turn.fills_last_record(events, handlings, position)
+    invariant turn.knows_record_dates(events, handlings)
+    invariant turn.keeps_its_fish(events, handlings, position)
 
-    invariant every handling in handlings {
-      if may_be_in_hand(events, handling.tag, handling.start) { is_unmeasured(handling) }
-    }
-
-    invariant every handling in handlings {
-      if handling.weight is some(weight) { not repeats_weight(events, weight) }
-    }
-
-    invariant every handling in handlings {
-      if handling.length is some(length) { not repeats_length(events, length) }
-    }
-
-    invariant if turn.progress == :scanned { not turn.has_repeated_weight }
-    invariant if turn.fish.size == 0 and not turn.has_damage { turn.before is none }
-    invariant if turn.fish.size == 1 and not turn.has_damage and turn.progress == :scanned {
-      spec start = handlings[handlings.size - 1].start
-      match turn.before {
-        some(before) => begins_turn(events, start) and is_ending(events, before.ending, start)
-        none => start == 0 or events[start - 1] is :tank_change(_) | :pause
-      }
-    }
-
-    invariant every handling in handlings { takes_no_owed_length(events, handling) }
-    invariant if turn.fish.size == 0 and not turn.has_damage and turn.progress == :scanned {
-      not follows_weight(events, position)
-    }
-
-    invariant if position == 0 or events[position - 1] is :tank_change(_) | :pause {
-      turn.fish.size == 0 and not turn.has_damage and turn.progress == :scanned
-    }
-
-    invariant every start: Int {
-      if is_clean_scan(events, start, position) {
-        turn.fish.size == 1
-          and not turn.has_damage
-          and turn.progress == :scanned
-          and handlings[handlings.size - 1].start == start
-      }
-    }
-
-    invariant every start: Int, weight: Int {
-      if is_clean_weighing(events, start, weight, position) {
-        turn.fish.size == 1
-          and not turn.has_damage
-          and turn.progress == :weighed
-          and turn.reprintable == weight_at(events, weight)
-          and events[start] is :scan(scan)
-          and turn.fish.has(scan.tag)
-          and turn.has_repeated_weight == repeats_weight(events, weight)
-      }
-    }
-
-    invariant every entry in uncertain {
-      every start: Int { not is_usual_step(events, start, entry.measurement) }
-    }
+    // A usual handling meets no doubt.
+    invariant turn.follows_usual_scan(events, handlings, position)
+    invariant turn.follows_usual_weighing(events, position)
 
     match event {
       :scan(scan) => {

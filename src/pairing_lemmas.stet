@@ -10,7 +10,7 @@ proof fn usual_gets_one_record(
   weight: Int,
   length: Int,
 ) {
-  require every handling in pairing.handlings { is_sound(events, handling, events.size) }
+  require every handling in pairing.handlings { was_measured_alone(events, handling, events.size) }
   require are_separate(events, pairing.handlings)
   require every position, event in events {
     if event is :measurement(_) { mentions(pairing, position) == 1 }

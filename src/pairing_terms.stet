@@ -1,4 +1,4 @@
-// The terms that `pair`'s claims and invariants are written in. None of this runs.
+// The terms that `pair`'s claims are written in. None of this runs.
 part of pairing
 
 spec fn is_scan_of(event: Event, tag: Tag) -> Bool { event is :scan(scan) and scan.tag == tag }
@@ -119,14 +119,6 @@ spec fn is_listed_truly(events: [Event], entry: Uncertain) -> Bool {
     and entry.tank == tank_at(events, entry.measurement)
 }
 
-spec fn follows_weight(events: [Event], position: Int) -> Bool {
-  0 < position <= events.size and is_reading(events[position - 1], :weight)
-}
-
-spec fn takes_no_owed_length(events: [Event], handling: Handling) -> Bool {
-  if handling.weight is none and follows_weight(events, handling.start) { handling.length is none }
-}
-
 // Whether no other fish can have been scanned and waiting when the event at `position` came.
 spec fn bench_was_free(events: [Event], position: Int) -> Bool {
   position == 0 or (0 < position <= events.size and events[position - 1] is not :scan(_) | :damage)
@@ -146,7 +138,9 @@ spec fn is_alone_until(events: [Event], handling: Handling, end: Int) -> Bool {
     }
 }
 
-spec fn is_sound(events: [Event], handling: Handling, end: Int) -> Bool {
+// Whether a record begins at its own fish's scan, and that fish was alone at the bench from then
+// until each of its measurements. They all come before `end`.
+spec fn was_measured_alone(events: [Event], handling: Handling, end: Int) -> Bool {
   handling.start < end <= events.size
     and is_scan_of(events[handling.start], handling.tag)
     and (if handling.weight is some(at) {
@@ -155,26 +149,6 @@ spec fn is_sound(events: [Event], handling: Handling, end: Int) -> Bool {
     and (if handling.length is some(at) {
       at < end and is_reading(events[at], :length) and is_alone_until(events, handling, at)
     })
-}
-
-spec fn is_in_hand(events: [Event], handling: Handling, turn: Turn, position: Int) -> Bool {
-  is_alone_until(events, handling, position)
-    and (every tag: Tag { turn.fish.has(tag) == (tag == handling.tag) })
-    and (handling.weight is none) == (turn.progress == :scanned)
-    and (if handling.weight is some(weight) { turn.reprintable == weight_at(events, weight) })
-    and handling.length is none
-    and not may_be_in_hand(events, handling.tag, handling.start)
-}
-
-// Whether the turn that ends at `end` has this ending.
-spec fn is_ending(events: [Event], ending: Ending, end: Int) -> Bool {
-  match ending {
-    :weights(weights) => {
-      follows_weight(events, end)
-        and every amount: Amount { weights.has(amount) == awaits_length(events, amount, end) }
-    }
-    :length(length) => length_at(events, end - 1) == some(length)
-  }
 }
 
 // Whether the last event before `position`, apart from any damage, is a measurement.
