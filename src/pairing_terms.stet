@@ -1,24 +1,81 @@
 // The terms that `pair`'s claims are written in. None of this runs.
 part of pairing
 
+// Single events.
+
 spec fn is_scan_of(event: Event, tag: Tag) -> Bool { event is :scan(scan) and scan.tag == tag }
 
 pub spec fn is_reading(event: Event, kind: Kind) -> Bool {
   event is :measurement(measurement) and measurement.kind == kind
 }
 
-pub spec fn owns(handling: Handling, position: Int) -> Bool {
-  (handling.weight is some(weight) and weight == position)
-    or (handling.length is some(length) and length == position)
+spec fn weight_at(events: [Event], position: Int) -> Amount? {
+  some(:measurement(measurement)) = events.get(position) else return none
+  if measurement.kind == :weight { measurement.amount } else { none }
 }
 
-spec fn is_unmeasured(handling: Handling) -> Bool {
-  handling.weight is none and handling.length is none
+spec fn length_at(events: [Event], position: Int) -> Amount? {
+  some(:measurement(measurement)) = events.get(position) else return none
+  if measurement.kind == :length { measurement.amount } else { none }
 }
+
+pub spec fn date_at(events: [Event], position: Int) -> time.Date? {
+  match events.get(position) {
+    some(:scan(scan)) => time.date(scan.at)
+    some(:measurement(measurement)) => time.date(measurement.at)
+    else => none
+  }
+}
+
+// The name that the last tank change before `end` gave.
+pub spec fn tank_at(events: [Event], end: Int) -> Text? {
+  decreases end
+
+  if end <= 0 or end > events.size { return none }
+  if events[end - 1] is :tank_change(name) { name } else { tank_at(events, end - 1) }
+}
+
+// Turns, and the fish in hand.
 
 // Whether each event in `start..end` is a scan, or may have been one.
 spec fn has_only_scans(events: [Event], start: Int, end: Int) -> Bool {
   0 <= start and end <= events.size and every i in start..end { events[i] is :scan(_) | :damage }
+}
+
+// Whether no other fish can have been scanned and waiting when the event at `position` came.
+spec fn bench_was_free(events: [Event], position: Int) -> Bool {
+  position == 0 or (0 < position <= events.size and events[position - 1] is not :scan(_) | :damage)
+}
+
+// Whether the last event before `position`, apart from any damage, is a measurement.
+spec fn follows_measurement(events: [Event], position: Int) -> Bool {
+  decreases position
+
+  if position <= 0 or position > events.size { return false }
+  match events[position - 1] {
+    :measurement(_) => true
+    :damage => follows_measurement(events, position - 1)
+    :scan(_) | :tank_change(_) | :pause => false
+  }
+}
+
+// Whether a scan of this fish at `position` might be a late double scan. That's so from its last
+// scan until a tank change, a pause, or another fish's first scan after a measurement. Damage makes
+// no difference, since it may be only noise.
+spec fn may_be_in_hand(events: [Event], tag: Tag, position: Int) -> Bool {
+  decreases position
+
+  if position <= 0 or position > events.size { return false }
+  before = position - 1
+  match events[before] {
+    :tank_change(_) | :pause => false
+    :measurement(_) | :damage => may_be_in_hand(events, tag, before)
+    :scan(scan) => {
+      is_next_fish =
+        follows_measurement(events, before) and not may_be_in_hand(events, scan.tag, before)
+      scan.tag == tag or (not is_next_fish and may_be_in_hand(events, tag, before))
+    }
+  }
 }
 
 // Whether a measurement is directly followed by a new fish's scan, or by damage, at `position`.
@@ -27,6 +84,32 @@ spec fn begins_turn(events: [Event], position: Int) -> Bool {
     and events[position - 1] is :measurement(_)
     and (events[position] is :damage
       or (events[position] is :scan(scan) and not may_be_in_hand(events, scan.tag, position)))
+}
+
+// Reprints and repeats.
+
+// Whether a weight of this amount comes before `end`, with nothing since but scans of fish that may
+// still be in hand.
+spec fn is_on_scale(events: [Event], amount: Amount, end: Int) -> Bool {
+  end <= events.size and any earlier in 0..end {
+    weight_at(events, earlier) == some(amount) and every i in earlier + 1..end {
+      events[i] is :scan(scan) and may_be_in_hand(events, scan.tag, i)
+    }
+  }
+}
+
+// Whether the event at `position` is a reprint.
+spec fn reprints_weight(events: [Event], position: Int) -> Bool {
+  weight_at(events, position) is some(amount) and is_on_scale(events, amount, position)
+}
+
+// Whether `first..end` is a weight, and then only that fish's scans and weights of the same amount.
+spec fn is_one_weighing(events: [Event], tag: Tag, first: Int, end: Int) -> Bool {
+  0 <= first < end <= events.size
+    and is_reading(events[first], :weight)
+    and every i in first + 1..end {
+      is_scan_of(events[i], tag) or weight_at(events, i) == weight_at(events, first)
+    }
 }
 
 // Whether the turn that runs up to `end` has a weight of this amount that no length has followed.
@@ -64,64 +147,30 @@ spec fn repeats_length(events: [Event], position: Int) -> Bool {
   }
 }
 
-// Whether a weight of this amount comes before `end`, with nothing since but scans of fish that may
-// still be in hand.
-spec fn is_on_scale(events: [Event], amount: Amount, end: Int) -> Bool {
-  end <= events.size and any earlier in 0..end {
-    weight_at(events, earlier) == some(amount) and every i in earlier + 1..end {
-      events[i] is :scan(scan) and may_be_in_hand(events, scan.tag, i)
-    }
-  }
+// Where a measurement goes.
+
+pub spec fn owns(handling: Handling, position: Int) -> Bool {
+  (handling.weight is some(weight) and weight == position)
+    or (handling.length is some(length) and length == position)
 }
 
-spec fn reprints_weight(events: [Event], position: Int) -> Bool {
-  weight_at(events, position) is some(amount) and is_on_scale(events, amount, position)
+spec fn is_unmeasured(handling: Handling) -> Bool {
+  handling.weight is none and handling.length is none
 }
 
-// Whether `first..end` is a weight, and then only that fish's scans and weights of the same amount.
-spec fn is_one_weighing(events: [Event], tag: Tag, first: Int, end: Int) -> Bool {
-  0 <= first < end <= events.size
-    and is_reading(events[first], :weight)
-    and every i in first + 1..end {
-      is_scan_of(events[i], tag) or weight_at(events, i) == weight_at(events, first)
-    }
+// How many times the event at `position` is given to a fish, listed as uncertain or counted as a
+// reprint.
+pub spec fn mentions(pairing: Pairing, position: Int) -> Int {
+  pairing.handlings.count(handling => owns(handling, position))
+    + pairing.uncertain.count(entry => entry.measurement == position)
+    + pairing.reprints.count(reprint => reprint == position)
 }
 
-spec fn weight_at(events: [Event], position: Int) -> Amount? {
-  some(:measurement(measurement)) = events.get(position) else return none
-  if measurement.kind == :weight { measurement.amount } else { none }
-}
-
-spec fn length_at(events: [Event], position: Int) -> Amount? {
-  some(:measurement(measurement)) = events.get(position) else return none
-  if measurement.kind == :length { measurement.amount } else { none }
-}
-
-pub spec fn date_at(events: [Event], position: Int) -> time.Date? {
-  match events.get(position) {
-    some(:scan(scan)) => time.date(scan.at)
-    some(:measurement(measurement)) => time.date(measurement.at)
-    else => none
-  }
-}
-
-// The name that the last tank change before `end` gave.
-pub spec fn tank_at(events: [Event], end: Int) -> Text? {
-  decreases end
-
-  if end <= 0 or end > events.size { return none }
-  if events[end - 1] is :tank_change(name) { name } else { tank_at(events, end - 1) }
-}
-
+// Whether an uncertain entry is of a measurement, and has that measurement's own tank.
 spec fn is_listed_truly(events: [Event], entry: Uncertain) -> Bool {
   entry.measurement < events.size
     and events[entry.measurement] is :measurement(_)
     and entry.tank == tank_at(events, entry.measurement)
-}
-
-// Whether no other fish can have been scanned and waiting when the event at `position` came.
-spec fn bench_was_free(events: [Event], position: Int) -> Bool {
-  position == 0 or (0 < position <= events.size and events[position - 1] is not :scan(_) | :damage)
 }
 
 // Whether the events from a handling's scan up to `end` are all that fish's own, and no other was
@@ -151,36 +200,46 @@ spec fn was_measured_alone(events: [Event], handling: Handling, end: Int) -> Boo
     })
 }
 
-// Whether the last event before `position`, apart from any damage, is a measurement.
-spec fn follows_measurement(events: [Event], position: Int) -> Bool {
-  decreases position
+// When a fish gets a new record.
 
-  if position <= 0 or position > events.size { return false }
-  match events[position - 1] {
-    :measurement(_) => true
-    :damage => follows_measurement(events, position - 1)
-    :scan(_) | :tank_change(_) | :pause => false
+// Whether nothing has come from a handling's scan up to `end` but that fish's scans, and
+// measurements.
+spec fn is_uninterrupted(events: [Event], handling: Handling, end: Int) -> Bool {
+  end <= events.size and every i in handling.start..end {
+    is_scan_of(events[i], handling.tag) or events[i] is :measurement(_)
   }
 }
 
-// Whether a scan of this fish at `position` might be a late double scan. That's so from its last
-// scan until a tank change, a pause, or another fish's first scan after a measurement. Damage makes
-// no difference, since it may be only noise.
-spec fn may_be_in_hand(events: [Event], tag: Tag, position: Int) -> Bool {
-  decreases position
-
-  if position <= 0 or position > events.size { return false }
-  before = position - 1
-  match events[before] {
-    :tank_change(_) | :pause => false
-    :measurement(_) | :damage => may_be_in_hand(events, tag, before)
-    :scan(scan) => {
-      is_next_fish =
-        follows_measurement(events, before) and not may_be_in_hand(events, scan.tag, before)
-      scan.tag == tag or (not is_next_fish and may_be_in_hand(events, tag, before))
+// Whether the records are in order, and each was interrupted before a later one began.
+spec fn are_separate(events: [Event], handlings: [Handling]) -> Bool {
+  every j, later in handlings {
+    every i in 0..j {
+      handlings[i].start < later.start
+        and not is_uninterrupted(events, handlings[i], later.start + 1)
     }
   }
 }
+
+// Whether the handling at `index` is that fish's last before the one at `end`.
+spec fn is_last_record(handlings: [Handling], tag: Tag, index: Int, end: Int) -> Bool {
+  0 <= index < end <= handlings.size
+    and handlings[index].tag == tag
+    and every i in index + 1..end { handlings[i].tag != tag }
+}
+
+// Whether a fish that may still be in hand only has a new record where its last has another date.
+spec fn splits_no_handling(events: [Event], handlings: [Handling]) -> Bool {
+  every j, later in handlings {
+    every i in 0..j {
+      if may_be_in_hand(events, later.tag, later.start)
+          and is_last_record(handlings, later.tag, i, j) {
+        date_at(events, handlings[i].start) != date_at(events, later.start)
+      }
+    }
+  }
+}
+
+// The usual handling.
 
 // Whether `start..end` is one or more scans of a fish that has just come to the bench, or come back
 // to it, while no other was waiting.
@@ -228,48 +287,4 @@ spec fn has_one_record(handlings: [Handling], start: Int, weight: Int, length: I
       and measured == length
       and every j, other in handlings { j == i or not (start <= other.start <= length) }
   }
-}
-
-// Whether nothing has come from a handling's scan up to `end` but that fish's scans, and
-// measurements.
-spec fn is_uninterrupted(events: [Event], handling: Handling, end: Int) -> Bool {
-  end <= events.size and every i in handling.start..end {
-    is_scan_of(events[i], handling.tag) or events[i] is :measurement(_)
-  }
-}
-
-spec fn are_separate(events: [Event], handlings: [Handling]) -> Bool {
-  every j, later in handlings {
-    every i in 0..j {
-      handlings[i].start < later.start
-        and not is_uninterrupted(events, handlings[i], later.start + 1)
-    }
-  }
-}
-
-// Whether the handling at `index` is that fish's last before the one at `end`.
-spec fn is_last_record(handlings: [Handling], tag: Tag, index: Int, end: Int) -> Bool {
-  0 <= index < end <= handlings.size
-    and handlings[index].tag == tag
-    and every i in index + 1..end { handlings[i].tag != tag }
-}
-
-// Whether a fish that may still be in hand only has a new record where its last has another date.
-spec fn splits_no_handling(events: [Event], handlings: [Handling]) -> Bool {
-  every j, later in handlings {
-    every i in 0..j {
-      if may_be_in_hand(events, later.tag, later.start)
-          and is_last_record(handlings, later.tag, i, j) {
-        date_at(events, handlings[i].start) != date_at(events, later.start)
-      }
-    }
-  }
-}
-
-// How many times the event at `position` is given to a fish, listed as uncertain or counted as a
-// reprint.
-pub spec fn mentions(pairing: Pairing, position: Int) -> Int {
-  pairing.handlings.count(handling => owns(handling, position))
-    + pairing.uncertain.count(entry => entry.measurement == position)
-    + pairing.reprints.count(reprint => reprint == position)
 }
