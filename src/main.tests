@@ -14,6 +14,50 @@ fn with_tool(scene: fn()) {
 // Puts the same time before each line.
 fn stamped(lines: [Text]) -> Text { lines.map(line => "2027-01-07 08:00:00 {line}\n").join("") }
 
+fn csv_file(rows: [Text]) -> Text { "\u{feff}{rows.join("\r\n")}\r\n" }
+
+// The writer quotes every cell of a row in which it marked one.
+fn quoted(row: Str) -> Text { row.split(',').map(cell => "\"{cell}\"").join(",") }
+
+// Returns the cells of the CSV that the command prints, with the headings first.
+fn printed_rows(section: Str, input: Str, options: Str = "") -> List<List<Text>> {
+  rows = csv.rows(run_command("--csv {section} {options}", input: input).stdout, ',')
+  rows.map(row => row.map(cell => csv.unescape_formula(cell)))
+}
+
+// Runs the command on a capture file, and on a file of decisions if there is one.
+fn run_capture(input: Str, decisions: Str? = none, options: Str = "") -> CommandResult {
+  write_file("in", "{input}\n")
+  text = decisions else return run_command("in {options}")
+  write_file("choices", "{text}\n")
+  run_command("in --settle choices {options}")
+}
+
+// Expects exactly this output. `problem` is the message, if one of the capture's lines is damaged.
+fn expect_report(
+  input: Str,
+  report: Str,
+  problem: Str? = none,
+  decisions: Str? = none,
+  options: Str = "",
+) {
+  with_tool(() => {
+    expect run_capture(input, decisions, options) == CommandResult {
+      exit_code: if problem is none { 0 } else { 1 },
+      stdout: "{report}\n",
+      stderr: if problem is some(message) { "trout: {message}\n" } else { "" },
+    }
+  })
+}
+
+// Expects no report, and exactly these messages.
+fn expect_refusal(input: Str, decisions: Str, messages: [Str]) {
+  with_tool(() => {
+    stderr = messages.map(message => "trout: {message}\n").join("")
+    expect run_capture(input, decisions) == CommandResult { exit_code: 2, stderr }
+  })
+}
+
 test "the sample, from a file or from standard input" with scenarios {
   with_tool(() => {
     expected = CommandResult { stdout: sample_report.utf8_lossy() }
@@ -70,11 +114,6 @@ test "--max-pause sets how long a scan waits for its weight" with scenarios {
   })
 }
 
-fn csv_file(rows: [Text]) -> Text { "\u{feff}{rows.join("\r\n")}\r\n" }
-
-// The writer quotes every cell of a row in which it marked one.
-fn quoted(row: Str) -> Text { row.split(',').map(cell => "\"{cell}\"").join(",") }
-
 test "each list as CSV" with scenarios {
   with_tool(() => {
     expect run_command("in --csv histories") == CommandResult {
@@ -99,12 +138,6 @@ test "each list as CSV" with scenarios {
       ]),
     }
   })
-}
-
-// Returns the cells of the CSV that the command prints, with the headings first.
-fn printed_rows(section: Str, input: Str, options: Str = "") -> List<List<Text>> {
-  rows = csv.rows(run_command("--csv {section} {options}", input: input).stdout, ',')
-  rows.map(row => row.map(cell => csv.unescape_formula(cell)))
 }
 
 // Lays out the rows with the columns in `numbers` aligned to the right.
@@ -186,18 +219,6 @@ test "a capture with a damaged byte still gets a report" (position: u16, new_byt
   var damaged = Capture(2m)
   for line in input.split('\n') { damaged.add_line(line) }
   expect Report(damaged.events, :decimal).text().starts_with("Growth histories")
-}
-
-// Runs the command on a capture file, in which one line may be damaged.
-fn expect_report(input: Str, report: Str, problem: Str? = none) {
-  with_tool(() => {
-    write_file("in", "{input}\n")
-    expect run_command("in") == CommandResult {
-      exit_code: if problem is none { 0 } else { 1 },
-      stdout: "{report}\n",
-      stderr: if problem is some(message) { "trout: {message}\n" } else { "" },
-    }
-  })
 }
 
 test "a fish doesn't get the numbers of one that's still on the scale" with scenarios {
@@ -412,13 +433,6 @@ test "a time that goes back leaves an earlier pause alone" with scenarios {
   expect_report(input, report, "line 6: its time is earlier than the one before")
 }
 
-// Runs the command on a capture and a file of decisions.
-fn run_settled(input: Str, choices: Str, options: Str = "") -> CommandResult {
-  write_file("in", "{input}\n")
-  write_file("choices", "{choices}\n")
-  run_command("in --settle choices {options}")
-}
-
 test "decisions give a weight to a fish, and discard another" with scenarios {
   input = """
     TANK R1
@@ -458,9 +472,7 @@ test "decisions give a weight to a fish, and discard another" with scenarios {
     2027-02-06 09:00:15    11  R1       243  g     985.121002345701
     2027-02-06 09:00:25    13  R1        12  g     discard
     """
-  with_tool(() => {
-    expect run_settled(input, choices) == CommandResult { stdout: "{report}\n" }
-  })
+  expect_report(input, report, decisions: choices)
 }
 
 test "a decision starts a record for a missed scan, and the next joins it" with scenarios {
@@ -497,9 +509,7 @@ test "a decision starts a record for a missed scan, and the next joins it" with 
     2027-02-06 09:00:20    12  R1       243  g     985.121002345701
     2027-02-06 09:00:25    13  R1       277  mm    985.121002345701
     """
-  with_tool(() => {
-    expect run_settled(input, choices) == CommandResult { stdout: "{report}\n" }
-  })
+  expect_report(input, report, decisions: choices)
 }
 
 test "a decision reaches across a pause or damage, but not a tank change" with scenarios {
@@ -539,13 +549,8 @@ test "a decision reaches across a pause or damage, but not a tank change" with s
     2027-01-07 08:24:25     7  R2       262  mm    985.121002345701
     2027-01-07 08:29:40    10  R2       305  g     985.121002345746
     """
-  with_tool(() => {
-    expect run_settled(input, choices) == CommandResult {
-      exit_code: 1,
-      stdout: "{report}\n",
-      stderr: "trout: line 9: expected a tag, a weight, a length or TANK and a name\n",
-    }
-  })
+  problem = "line 9: expected a tag, a weight, a length or TANK and a name"
+  expect_report(input, report, problem, decisions: choices)
 }
 
 test "a weight that's in a history can be replaced" with scenarios {
@@ -583,9 +588,7 @@ test "a weight that's in a history can be replaced" with scenarios {
     2027-02-06 09:00:10    10  R1     322.9  g     discard
     2027-02-06 09:00:15    11  R1     310.4  g     985.121002345678
     """
-  with_tool(() => {
-    expect run_settled(input, choices) == CommandResult { stdout: "{report}\n" }
-  })
+  expect_report(input, report, decisions: choices)
 }
 
 test "a record can't be given a second weight" with scenarios {
@@ -608,12 +611,9 @@ test "a record can't be given a second weight" with scenarios {
     2027-02-06 09:00:20 301 mm = 985.121002345678
     2027-02-06 09:00:15 310.4 g = 985.121002345678
     """
-  with_tool(() => {
-    expect run_settled(input, choices) == CommandResult {
-      exit_code: 2,
-      stderr: "trout: decision line 3: its record already has a measurement of that kind\n",
-    }
-  })
+  expect_refusal(input, choices, [
+    "decision line 3: its record already has a measurement of that kind",
+  ])
 }
 
 test "a measurement can't be given to a fish that's never scanned" with scenarios {
@@ -627,12 +627,7 @@ test "a measurement can't be given to a fish that's never scanned" with scenario
     2027-01-07 08:14:15 198 g = 985.121002345701
     2027-01-07 08:14:20 262 mm = 985.121002345790
     """
-  with_tool(() => {
-    expect run_settled(input, choices) == CommandResult {
-      exit_code: 2,
-      stderr: "trout: decision line 2: its tag is scanned nowhere in the capture\n",
-    }
-  })
+  expect_refusal(input, choices, ["decision line 2: its tag is scanned nowhere in the capture"])
 }
 
 test "the settled list as CSV" with scenarios {
@@ -645,10 +640,10 @@ test "the settled list as CSV" with scenarios {
   choices = "2027-01-07 08:14:10 250.4 g = discard"
   with_tool(() => {
     headings = "Time,Line,Tank,Amount,Unit,Decision"
-    expect run_settled(input, choices, "--csv settled")
+    expect run_capture(input, choices, "--csv settled")
       == CommandResult { stdout: csv_file([headings, "2027-01-07 08:14:10,4,R1,250.4,g,discard"]) }
 
-    expect run_settled(
+    expect run_capture(
       input,
       choices.replace("discard", "985.121002345678") + "\n" + choices,
       "--csv settled --tags hex",
@@ -661,7 +656,7 @@ test "the settled list as CSV" with scenarios {
         ]),
       }
 
-    expect run_settled(input, "", "--csv settled") == CommandResult { stdout: csv_file([headings]) }
+    expect run_capture(input, "", "--csv settled") == CommandResult { stdout: csv_file([headings]) }
     expect run_command("in --csv settled") == CommandResult { stdout: csv_file([headings]) }
   })
 }
@@ -675,14 +670,11 @@ test "with no decisions, the report only gains an empty list" with scenarios {
 }
 
 test "only the wrong decisions are named, even if the capture is damaged" with scenarios {
-  with_tool(() => {
-    choices = stamped(["251 g = discard", "250 g = discard", "250 g"])
-    expect run_settled(stamped(["985.0", "250 g"]), choices) == CommandResult {
-      exit_code: 2,
-      stderr: "trout: decision line 1: no measurement with that time and amount is left for it to name\n"
-        + "trout: decision line 3: expected a time, a weight or a length, = and then a tag or discard\n",
-    }
-  })
+  choices = stamped(["251 g = discard", "250 g = discard", "250 g"])
+  expect_refusal(stamped(["985.0", "250 g"]), choices, [
+    "decision line 1: no measurement with that time and amount is left for it to name",
+    "decision line 3: expected a time, a weight or a length, = and then a tag or discard",
+  ])
 }
 
 test "a file of decisions that can't be read" with scenarios {
@@ -695,7 +687,7 @@ test "a file of decisions that can't be read" with scenarios {
 test "no decision reaches across a tank line, whole or damaged" with scenarios {
   with_tool(() => {
     input = stamped(["985.000000000001", each("TANK 1", "TANK:1", "# doneTANK 1"), "250 g"])
-    result = run_settled(input, stamped(["250 g = 985.000000000001"]), "--csv histories")
+    result = run_capture(input, stamped(["250 g = 985.000000000001"]), "--csv histories")
     expect csv.rows(result.stdout, ',')[1..].map(row => "{row[2]}:{row[4]}") == ["1:", "3:250"]
   })
 }
@@ -728,10 +720,7 @@ test "the worksheet offers each fish, with its last measurement" with scenarios 
     # 2027-02-06 09:00:15 243 g = 3D9.1C2C4D4512
     # 2027-02-06 09:00:15 243 g = discard
     """
-  with_tool(() => {
-    expect run_settled(input, choices, "--worksheet --tags hex")
-      == CommandResult { stdout: "{worksheet}\n" }
-  })
+  expect_report(input, worksheet, decisions: choices, options: "--worksheet --tags hex")
 }
 
 test "the sample's worksheet settles nothing until a # is removed" with scenarios {
@@ -747,11 +736,11 @@ test "the sample's worksheet settles nothing until a # is removed" with scenario
   with_tool(() => {
     input = sample.utf8_lossy()
     expect run_command("in --worksheet") == CommandResult { stdout: "{worksheet}\n" }
-    expect run_settled(input, worksheet, "--worksheet") == CommandResult { stdout: "{worksheet}\n" }
+    expect run_capture(input, worksheet, "--worksheet") == CommandResult { stdout: "{worksheet}\n" }
 
     var lines = worksheet.lines().map(line => Text(line))
     for index in [each(1, 2, 3), 6] { lines[index] = lines[index].trim_prefix("#") }
-    expect run_settled(input, lines.join("\n"), "--worksheet") == CommandResult {}
+    expect run_capture(input, lines.join("\n"), "--worksheet") == CommandResult {}
   })
 }
 
@@ -759,9 +748,9 @@ test "the worksheet keeps a fraction of a second, so that its decisions can be u
     with scenarios {
   with_tool(() => {
     input = "2027-01-07 08:00:00.25 250 g\nTANK R1\n2027-01-07 08:00:00.75 250 g"
-    offer = run_settled(input, "", "--worksheet").stdout.lines()[4].trim_prefix("#")
+    offer = run_capture(input, options: "--worksheet").stdout.lines()[4].trim_prefix("#")
     expect offer == " 2027-01-07 08:00:00.750 250 g = discard"
-    expect run_settled(input, offer, "--csv settled").stdout
+    expect run_capture(input, offer, "--csv settled").stdout
       .ends_with("08:00:00,3,R1,250,g,discard\r\n")
   })
 }
@@ -779,7 +768,7 @@ test "a fish's last measurement is from an earlier line, and has its record's da
     """
   choices = "2027-01-09 08:00:01 110 g = discard\n2027-01-09 08:00:03 112 g = 985.000000000001"
   with_tool(() => {
-    lines = run_settled(input, choices, "--worksheet").stdout.lines().map(line => Text(line))
+    lines = run_capture(input, choices, "--worksheet").stdout.lines().map(line => Text(line))
     expect lines.filter(line => line.contains("last")) == [
       "# 2027-01-09 08:00:02 111 g = 985.000000000001 # last 100 g on 2027-01-07",
       "# 2027-01-09 08:00:04 210 mm = 985.000000000001 # last 200 mm on 2027-01-07",
@@ -958,9 +947,7 @@ test "the worksheet has one block for an uncertain weighing" with scenarios {
     # 2027-01-07 08:14:35 262 mm = 985.121002345678 # last 281 mm on 2027-01-07
     # 2027-01-07 08:14:35 262 mm = discard
     """
-  with_tool(() => {
-    expect run_settled(input, "", "--worksheet") == CommandResult { stdout: "{worksheet}\n" }
-  })
+  expect_report(input, worksheet, options: "--worksheet")
 }
 
 test "decisions that discard reprints and give their lengths still work" with scenarios {
@@ -995,9 +982,7 @@ test "decisions that discard reprints and give their lengths still work" with sc
     2027-01-07 08:14:20     5  R1       281  mm    985.121002345678
     2027-01-07 08:14:30     8  R1       198  g     discard
     """
-  with_tool(() => {
-    expect run_settled(input, choices) == CommandResult { stdout: "{report}\n" }
-  })
+  expect_report(input, report, decisions: choices)
 }
 
 test "a fish that flaps doesn't give the next fish its numbers" with scenarios {
@@ -1087,14 +1072,8 @@ test "a decision can't put one weighing in two histories" with scenarios {
     """
   give = "2027-01-07 08:14:10 250.4 g = 985.121002345701"
   discard = "2027-01-07 08:14:10 250.4 g = discard"
-  with_tool(() => {
-    expect run_settled(input, give) == CommandResult {
-      exit_code: 2,
-      stderr: "trout: decision line 1: another fish has that weighing\n",
-    }
-
-    expect run_settled(input, "{discard}\n{give}") == CommandResult { stdout: "{report}\n" }
-  })
+  expect_refusal(input, give, ["decision line 1: another fish has that weighing"])
+  expect_report(input, report, decisions: "{discard}\n{give}")
 }
 
 test "every file of decisions is used, and a wrong decision is named with its file" with scenarios {
@@ -1258,13 +1237,9 @@ test "noise doesn't split a handling in two" with scenarios {
     Time                 Line  Tank  Amount  Unit  Decision
     2027-01-07 08:14:25     6  R1       281  mm    985.121002345678
     """
-  with_tool(() => {
-    expect run_settled(input, "2027-01-07 08:14:25 281 mm = 985.121002345678") == CommandResult {
-      exit_code: 1,
-      stdout: "{report}\n",
-      stderr: "trout: line 4: expected a tag, a weight, a length or TANK and a name\n",
-    }
-  })
+  choices = "2027-01-07 08:14:25 281 mm = 985.121002345678"
+  problem = "line 4: expected a tag, a weight, a length or TANK and a name"
+  expect_report(input, report, problem, decisions: choices)
 }
 
 test "a fish in hand gets a new record only after damage, and on another date" with scenarios {
