@@ -88,6 +88,44 @@ test "a capture reads the same when it's cut into files and joined again" with s
   })
 }
 
+test "two days' files from Windows are joined, with both readers and other units" with scenarios {
+  input = """
+    \u{feff}TANK R1
+    2027-01-07 08:14:05 985.121002345678
+    2027-01-07 08:14:10 250.4 g
+    2027-01-07 08:14:15 281 mm
+    2027-01-07 08:14:20 985.121002345701
+    2027-01-07 08:14:25 198 g
+    2027-01-07 08:14:30 262 mm
+    TANK R2
+    2027-01-07 08:14:35 985.121002345678
+    2027-01-07 08:14:40 250.9 g
+    \u{feff}TANK R2
+    2027-01-10 09:00:05 3D9.1C2C4D44CE
+    2027-01-10 09:00:10 0.2449 kg
+    2027-01-10 09:00:15 28.3 cm
+    2027-01-10 09:00:20 3D9.1C2C4D44E5
+    2027-01-10 09:00:25 ST,GS,+0.2280 kg
+    2027-01-10 09:00:30 27.2 cm
+    """
+  report = """
+    Growth histories: 2 fish, 5 handlings
+    Tag             Time                 Line  Tank  Weight g  Gain g  g/day  Length mm  Gain mm  mm/day
+    3D9.1C2C4D44CE  2027-01-07 08:14:05     2  R1       250.4                       281
+    3D9.1C2C4D44CE  2027-01-07 08:14:35     9  R2       250.9     0.5
+    3D9.1C2C4D44CE  2027-01-10 09:00:05    12  R2       244.9      -6     -2        283        2   0.667
+    3D9.1C2C4D44E5  2027-01-07 08:14:20     5  R1         198                       262
+    3D9.1C2C4D44E5  2027-01-10 09:00:20    15  R2         228      30     10        272       10   3.333
+
+    Uncertain measurements: 0
+    (none)
+    """
+  with_tool(() => {
+    expect run_command("--tags hex", input: "{input}\n".replace("\n", "\r\n"))
+      == CommandResult { stdout: "{report}\n" }
+  })
+}
+
 test "an empty capture" with scenarios {
   with_tool(() => {
     expect run_command("", input: "") == CommandResult {
@@ -104,6 +142,32 @@ test "--max-pause sets how long a scan waits for its weight" with scenarios {
       .contains("Uncertain measurements: 0\n")
     expect run_command("--max-pause 0s", input: input).exit_code == 2
   })
+}
+
+test "a silence of just --max-pause is no pause, and an empty scale doesn't end a longer one"
+    with scenarios {
+  input = """
+    TANK R1
+    2027-01-07 08:14:05 985.121002345678
+    2027-01-07 08:14:50 250.4 g
+    2027-01-07 08:14:55 281 mm
+    2027-01-07 08:15:00 985.121002345701
+    2027-01-07 08:15:23 0.0 g
+    2027-01-07 08:15:46 198 g
+    2027-01-07 08:15:51 262 mm
+    """
+  report = """
+    Growth histories: 2 fish, 2 handlings
+    Tag               Time                 Line  Tank  Weight g  Gain g  g/day  Length mm  Gain mm  mm/day
+    985.121002345678  2027-01-07 08:14:05     2  R1       250.4                       281
+    985.121002345701  2027-01-07 08:15:00     5  R1
+
+    Uncertain measurements: 2
+    Time                 Line  Tank  Amount  Unit  Why                  Scanned fish
+    2027-01-07 08:15:46     7  R1       198  g     no fish was scanned
+    2027-01-07 08:15:51     8  R1       262  mm    no fish was scanned
+    """
+  expect_report(input, report, options: "--max-pause 45s")
 }
 
 test "a file that can't be read" with scenarios {

@@ -143,6 +143,28 @@ test "noise doesn't split a handling in two" with scenarios {
   expect_report(input, report, problem, decisions: choices)
 }
 
+test "noise at midnight leaves a fish in hand with a record for each date" with scenarios {
+  input = """
+    TANK R1
+    2027-01-07 23:59:47 985.121002345678
+    2027-01-07 23:59:52 250.4 g
+    2027-01-07 23:59:57 x?z
+    2027-01-08 00:00:02 985.121002345678
+    2027-01-08 00:00:07 281 mm
+    """
+  report = """
+    Growth histories: 1 fish, 2 handlings
+    Tag               Time                 Line  Tank  Weight g  Gain g  g/day  Length mm  Gain mm  mm/day
+    985.121002345678  2027-01-07 23:59:47     2  R1       250.4
+    985.121002345678  2027-01-08 00:00:02     5  R1
+
+    Uncertain measurements: 1
+    Time                 Line  Tank  Amount  Unit  Why                          Scanned fish
+    2027-01-08 00:00:07     6  R1       281  mm    a line before it is damaged  985.121002345678
+    """
+  expect_report(input, report, "line 4: expected a tag, a weight, a length or TANK and a name")
+}
+
 test "a fish in hand gets a new record only after damage, and on another date" with scenarios {
   with_tool(() => {
     between = each("noise", "# a comment")

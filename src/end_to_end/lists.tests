@@ -43,6 +43,63 @@ test "in CSV a tank's name is no formula, and a loss is still a number" with sce
   })
 }
 
+test "the histories as CSV, with a marked tank and a rate of loss" with scenarios {
+  input = """
+    TANK =R1
+    2027-01-07 08:14:05 985.121002345678
+    2027-01-07 08:14:10 250.4 g
+    2027-01-07 08:14:15 281 mm
+    TANK R2
+    2027-01-13 08:14:05 985.121002345678
+    2027-01-13 08:14:10 240.4 g
+    """
+  rows: List<Text> = [
+    "Tag,Time,Line,Tank,Weight g,Gain g,g/day,Length mm,Gain mm,mm/day",
+    quoted("'985.121002345678,2027-01-07 08:14:05,2,'=R1,250.4,,,281,,"),
+    quoted("'985.121002345678,2027-01-13 08:14:05,6,R2,240.4,-10,-1.667,,,"),
+  ]
+  with_tool(() => {
+    expect run_capture(input, options: "--csv histories")
+      == CommandResult { stdout: csv_file(rows) }
+  })
+}
+
+test "the uncertain list as CSV, with no candidates, two and too many" with scenarios {
+  input = """
+    TANK R1
+    2027-01-07 08:14:05 12 g
+    TANK R1
+    2027-01-07 08:14:10 985.121002345678
+    2027-01-07 08:14:15 250.4 g
+    2027-01-07 08:14:20 985.121002345701
+    2027-01-07 08:14:25 281 mm
+    TANK R2
+    2027-01-07 08:14:30 985.121002345678
+    2027-01-07 08:14:35 985.121002345701
+    2027-01-07 08:14:40 985.121002345746
+    2027-01-07 08:14:45 985.121002345790
+    2027-01-07 08:14:50 985.121002345801
+    2027-01-07 08:14:55 198 g
+    """
+  rows: List<Text> = [
+    "Time,Line,Tank,Amount,Unit,Why,Scanned fish",
+    "2027-01-07 08:14:05,2,R1,12,g,no fish was scanned,",
+    quoted(
+      "2027-01-07 08:14:25,7,R1,281,mm,the fish before had no length yet,"
+        + "'985.121002345678 or 985.121002345701"
+    ),
+    quoted(
+      "2027-01-07 08:14:55,14,R2,198,g,more than one fish was scanned,"
+        + "'985.121002345701 or 985.121002345746 or 985.121002345790 or "
+        + "985.121002345801 or another since line 9"
+    ),
+  ]
+  with_tool(() => {
+    expect run_capture(input, options: "--csv uncertain")
+      == CommandResult { stdout: csv_file(rows) }
+  })
+}
+
 test "the settled list as CSV" with scenarios {
   input = """
     TANK R1

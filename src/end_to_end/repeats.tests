@@ -215,3 +215,27 @@ test "an equal measurement is no repeat across a length or a tank line" with sce
     """
   expect_report(input, report)
 }
+
+test "a repeat reaches back only one turn, even if damage began that turn" with scenarios {
+  input = """
+    TANK R1
+    2027-01-07 08:14:05 985.121002345678
+    2027-01-07 08:14:10 250.4 g
+    2027-01-07 08:14:15 x?z
+    2027-01-07 08:14:20 250.5 g
+    2027-01-07 08:14:25 985.121002345701
+    2027-01-07 08:14:30 250.4 g
+    2027-01-07 08:14:35 281 mm
+    """
+  report = """
+    Growth histories: 2 fish, 2 handlings
+    Tag               Time                 Line  Tank  Weight g  Gain g  g/day  Length mm  Gain mm  mm/day
+    985.121002345678  2027-01-07 08:14:05     2  R1       250.4
+    985.121002345701  2027-01-07 08:14:25     6  R1       250.4                       281
+
+    Uncertain measurements: 1
+    Time                 Line  Tank  Amount  Unit  Why                          Scanned fish
+    2027-01-07 08:14:20     5  R1     250.5  g     a line before it is damaged
+    """
+  expect_report(input, report, "line 4: expected a tag, a weight, a length or TANK and a name")
+}

@@ -187,3 +187,18 @@ test "a decision can't put one weighing in two histories" with scenarios {
   expect_refusal(input, give, ["decision line 1: another fish has that weighing"])
   expect_report(input, report, decisions: "{discard}\n{give}")
 }
+
+test "a reprint that's given to an unscanned fish is refused for its tag" with scenarios {
+  input = """
+    TANK R1
+    2027-01-07 08:14:05 985.121002345678
+    2027-01-07 08:14:10 250.4 g
+    2027-01-07 08:14:15 250.4 g
+    2027-01-07 08:14:20 281 mm
+    """
+  choices = """
+    # the reprint
+    2027-01-07 08:14:15 250.4 g = 985.121002345790
+    """
+  expect_refusal(input, choices, ["decision line 2: its tag is scanned nowhere in the capture"])
+}

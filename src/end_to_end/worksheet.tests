@@ -107,3 +107,19 @@ test "the worksheet can't be CSV" with scenarios {
     expect result.stderr.contains("--worksheet can't be used with --csv")
   })
 }
+
+test "the worksheet can't be CSV, even with nothing uncertain" with scenarios {
+  input = """
+    TANK R1
+    2027-01-07 08:14:05 985.121002345678
+    2027-01-07 08:14:10 250.4 g
+    2027-01-07 08:14:15 250.4 g
+    2027-01-07 08:14:20 281 mm
+    """
+  with_tool(() => {
+    expect run_capture(input, options: "--worksheet --csv uncertain") == CommandResult {
+      exit_code: 2,
+      stderr: "trout: --worksheet can't be used with --csv (see --help)\n",
+    }
+  })
+}
