@@ -1,7 +1,8 @@
 // Harm to a capture may cost a fish its measurements, but it mustn't go unseen or settle a doubt.
 import ./capture { Capture, Problem }
-import ./devices { Amount }
+import ./devices { Amount, Kind }
 import ./pairing
+import ./script { device_line, script_events, start_time }
 import ./tags { Tag }
 
 const fish_a = "985.000000000001"
@@ -13,32 +14,30 @@ fn read_lines(lines: [Text]) -> Capture {
   input
 }
 
-// Every script of seven steps. A and B are scans of two fish, w is a weight and l a length.
-fn all_scripts() -> List<List<u8>> {
-  List.filled_by(1 << 14, n => List.filled_by(7, i => "ABwl"[(n >> (2 * i)) & 3]))
+// Every script of seven steps, with two fish.
+fn all_scripts() -> List<Text> {
+  List.filled_by(1 << 14, n => List.filled_by(7, i => "ABwl"[(n >> (2 * i)) & 3]).utf8_lossy())
 }
 
-// Writes a line for each step, a second apart. Each measurement has an amount of its own.
-fn lines_of(script: [u8]) -> List<Text> {
-  List.filled_by(
-    script.size,
-    i => "2027-01-07 08:00:0{i + 1} " + match script[i] {
-      'A' => fish_a
-      'B' => fish_b
-      'w' => "{i + 1} g"
-      else => "{i + 1} mm"
-    },
-  )
-}
+fn lines_of(script: Str) -> List<Text> { script_events(script).map(device_line) }
 
-// Returns each amount that's given to a fish, with that fish.
-fn assigned(lines: [Text]) -> List<(Amount, Tag)> {
+// Returns each measurement that's given to a fish, with that fish. No two in one of those scripts
+// have the same kind and amount.
+fn assigned(lines: [Text]) -> List<(Kind, Amount, Tag)> {
   events = read_lines(lines).events
   pairing.pair(events).handlings.flat_map(handling => {
-    [handling.weight, handling.length].filter_map(
-      position => position.map(at => (events[at].as_measurement().amount, handling.tag))
-    )
+    [handling.weight, handling.length].filter_map(position => {
+      measurement = events[try position].as_measurement()
+      (measurement.kind, measurement.amount, handling.tag)
+    })
   })
+}
+
+// Returns the fish and the line of each record.
+fn records(lines: [Text]) -> List<(Tag, Int)> {
+  events = read_lines(lines).events
+  pairing.pair(events).handlings
+    .map(handling => (handling.tag, events[handling.start].stamp().line))
 }
 
 // Finds a script in which the harm gives a fish a measurement that it otherwise doesn't get.
@@ -46,7 +45,7 @@ fn first_script_settled_by(harm: fn([Text]) -> List<Text>) -> Text? {
   for script in all_scripts() {
     lines = lines_of(script)
     unharmed = assigned(lines)
-    if not assigned(harm(lines)).all(entry => unharmed.has(entry)) { return script.utf8_lossy() }
+    if not assigned(harm(lines)).all(entry => unharmed.has(entry)) { return script }
   }
 
   none
@@ -62,7 +61,7 @@ test "a wrong time settles no doubt, wherever it comes" {
   (position, hour) = (each(0..7), each("07", "09"))
   settled = first_script_settled_by(lines => {
     // With no line before it, an early time couldn't be told from a real pause.
-    var harmed: List<Text> = ["2027-01-07 08:00:00 TANK 1"] + lines
+    var harmed: List<Text> = ["{start_time} TANK 1"] + lines
     harmed[position + 1] = lines[position].replace(" 08:", " {hour}:")
     harmed
   })
@@ -94,16 +93,13 @@ test "nothing is paired across a tank line that's joined to any comment or name"
   expect pairing.pair(input.events).uncertain.size == 1
 }
 
-// Returns the fish and the time of each record.
-fn records(lines: [Text]) -> List<(Tag, Moment)> {
-  events = read_lines(lines).events
-  pairing.pair(events).handlings.map(handling => (handling.tag, events[handling.start].stamp().at))
-}
-
 test "a garbled line neither adds a record nor loses one, wherever it comes" {
   position = each(0..7)
   for script in all_scripts() {
     lines = lines_of(script)
-    expect records(lines[..position] + ["985.00"] + lines[position..]) == records(lines)
+
+    // An empty line in the same place keeps the line numbers equal.
+    expect records(lines[..position] + ["985.00"] + lines[position..])
+      == records(lines[..position] + [""] + lines[position..])
   }
 }

@@ -1,46 +1,17 @@
-import ./capture { Measurement }
-
-// A script has a letter for each event. Capitals are scans of fish, w is a new weight, r a repeat
-// of the last weight, f the script's first weight again, l a new length, m a repeat of the last
-// length, | a tank change, _ a pause and ? damage. A new length has the last weight's number, if no
-// length has had it yet.
-fn events_of(script: Str) -> List<Event> {
-  at = Moment.epoch()
-  var weight: Amount = 250, length: Amount = 0
-  script.bytes.map(letter => match letter {
-    'w' | 'r' | 'f' => {
-      if letter == 'w' { weight += 1 }
-      amount = if letter == 'f' { 251 } else { weight }
-      Event.measurement(Measurement { line: 1, at, kind: :weight, amount })
-    }
-    'l' | 'm' => {
-      if letter == 'l' {
-        length = if length < weight { weight } else { length + 0.001 }
-      }
-
-      :measurement(Measurement { line: 1, at, kind: :length, amount: length })
-    }
-    '|' => :tank_change("next")
-    '_' => :pause
-    '?' => :damage
-    else => :scan(Scan { line: 1, at, tag: Tag { code: 985, serial: letter } })
-  })
-}
-
-fn letter_of(handling: Handling) -> u8 { u8(handling.tag.serial) }
+import ./script { letter_of, script_events }
 
 fn candidates_of(pairing: Pairing, entry: Uncertain) -> List<u8> {
-  pairing.scans[entry.candidates_from..entry.candidates_to].map(scan => u8(scan.tag.serial))
+  pairing.scans[entry.candidates_from..entry.candidates_to].map(scan => letter_of(scan.tag))
 }
 
 // Returns the script with each measurement replaced by its fish's letter in lower case, by ! if
 // it's uncertain, or by = if it's a reprint.
 fn owners(script: Str) -> Text {
-  pairing = pair(events_of(script))
+  pairing = pair(script_events(script))
   var marked = copy script.bytes
   for handling in pairing.handlings {
-    if handling.weight is some(at) { marked[at] = letter_of(handling).lower_ascii() }
-    if handling.length is some(at) { marked[at] = letter_of(handling).lower_ascii() }
+    if handling.weight is some(at) { marked[at] = letter_of(handling.tag).lower_ascii() }
+    if handling.length is some(at) { marked[at] = letter_of(handling.tag).lower_ascii() }
   }
 
   for entry in pairing.uncertain { marked[entry.measurement] = '!' }
@@ -49,12 +20,12 @@ fn owners(script: Str) -> Text {
 }
 
 fn handled(script: Str) -> Text {
-  pair(events_of(script)).handlings.map(letter_of).utf8_lossy()
+  pair(script_events(script)).handlings.map(handling => letter_of(handling.tag)).utf8_lossy()
 }
 
 // Returns the reason and the candidates of each uncertain measurement.
 fn doubts(script: Str) -> List<Text> {
-  pairing = pair(events_of(script))
+  pairing = pair(script_events(script))
   pairing.uncertain.map(entry => {
     candidates = candidates_of(pairing, entry)
     "{entry.reason.name}({candidates.utf8_lossy()})"
@@ -242,9 +213,9 @@ test "damage may hide another fish's scan" {
 }
 
 test "a record has the tank that the fish was scanned in" {
-  pairing = pair(events_of("Aw|Bww"))
+  pairing = pair(script_events("Aw|Bww"))
   expect pairing.handlings[0].tank is none
-  expect pairing.handlings[1].tank == "next" and pairing.uncertain[0].tank == "next"
+  expect pairing.handlings[1].tank == "T2" and pairing.uncertain[0].tank == "T2"
 }
 
 // What a worker does with one fish, where F is its scan.
@@ -280,7 +251,7 @@ test "with one slip for each fish, an uncertain measurement names its own, if th
     truth += fish.repeat(steps.size)
   }
 
-  pairing = pair(events_of(script))
+  pairing = pair(script_events(script))
   for entry in pairing.uncertain {
     candidates = candidates_of(pairing, entry)
     owner = truth[entry.measurement]
@@ -299,7 +270,7 @@ test "a fish that's still on the scale gives no other its numbers, and is named 
   expect in_doubt.bytes.all(mark => mark is 'A'..='D' | '?' | '!' | '=')
   expect in_doubt.count("=") == script.count("rr")
 
-  pairing = pair(events_of(script))
+  pairing = pair(script_events(script))
   for entry in pairing.uncertain {
     candidates = candidates_of(pairing, entry)
     if before.size < entry.measurement < next_turn { expect candidates.has('B') }

@@ -1,43 +1,12 @@
-import ./capture { Measurement, Scan }
-import ./devices { Amount }
-
-fn tag_of(letter: u8) -> Tag { Tag { code: 985, serial: letter } }
-
-// A script has a letter for each event. Capitals are scans of fish, w is a weight, l a length, | a
-// tank change, / a damaged one, _ a pause, ? damage, and > and < a pause to the next or last day.
-// Each amount is one more than its position, but r prints the last weight again, a second later.
-fn events_of(script: Str) -> List<Event> {
-  var at = Moment.epoch() + 48h, amount: Amount = 0
-  List.filled_by(script.size, line => {
-    if script[line] is 'w' | 'l' { amount = Amount.units((line + 1) * 1000) }
-    at += match script[line] {
-      '>' => 24h
-      '<' => -24h
-      'r' => 1s
-      else => 0s
-    }
-
-    match script[line] {
-      'w' | 'r' => Event.measurement(Measurement { line, at, kind: :weight, amount })
-      'l' => :measurement(Measurement { line, at, kind: :length, amount })
-      '|' => :tank_change("T{line}")
-      '/' => :tank_change(none)
-      '_' | '>' | '<' => :pause
-      '?' => :damage
-      else => :scan(Scan { line, at, tag: tag_of(script[line]) })
-    }
-  })
-}
+import ./script { device_line, letter_of, script_events, tag_of }
 
 // Each decision is a position and then a fish's letter, or - to discard, as in "2A 3-".
 fn settle_script(script: Str, choices: Str) -> Settlement {
-  events = events_of(script)
+  events = script_events(script)
   var file = Decisions()
   for choice in choices.words() {
-    measurement = events[choice[0] - '0'].as_measurement()
     verdict = if choice[1] == '-' { "discard" } else { tag_of(choice[1]).spell(:hex) }
-    stamp = time.format(measurement.at).trim_suffix("Z")
-    file.add_line("{stamp} {measurement.amount} {measurement.kind.unit} = {verdict}{choice[2..]}")
+    file.add_line("{device_line(events[choice[0] - '0'])} = {verdict}{choice[2..]}")
   }
 
   settle(events, pairing.pair(events), file)
@@ -48,7 +17,7 @@ fn records(script: Str, choices: Str) -> Text {
   settle_script(script, choices).pairing.handlings
     .map(handling => {
       numbers = [handling.weight, handling.length].map(at => at.map(each => "{each}") else "-")
-      "{Char(u8(handling.tag.serial))}{handling.start}:{numbers.join("")}"
+      "{Char(letter_of(handling.tag))}{handling.start}:{numbers.join("")}"
     })
     .join(" ")
 }
@@ -64,7 +33,7 @@ fn mistakes(script: Str, choices: Str) -> List<(Int, Fault)> {
 test "a decision moves one measurement, and leaves the rest as they were" {
   expect records("ABwl", "2A") == "A0:2- B1:--"
   expect settle_script("ABwl", "2A").pairing.uncertain
-    == pairing.pair(events_of("ABwl")).uncertain[1..]
+    == pairing.pair(script_events("ABwl")).uncertain[1..]
   expect records("Awl", "1-") == "A0:-2"
 }
 
@@ -148,8 +117,7 @@ test "whatever is decided about a weighing's lines, only the earliest one's fish
     if verdict != fish[0] { expected.push(choices.size) }
   }
 
-  refused = mistakes(script, choices.join(" "))
-    .filter(((_, fault)) => fault.message == "another fish has that weighing")
+  refused = mistakes(script, choices.join(" ")).filter(((_, fault)) => fault == :another_fish)
   expect refused.map(((line, _)) => line) == expected
 }
 
