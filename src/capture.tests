@@ -1,12 +1,15 @@
 const fish = "985.121002345678"
 
-fn read_lines(lines: [Str]) -> Capture {
+// Other modules' tests use these two as well.
+pub fn read_bytes(file: [u8]) -> Capture {
   var capture = Capture(2m)
-  for line in lines { capture.add_line(line) }
+  for line in file.split('\n') { capture.add_line(line) }
   capture
 }
 
-fn outline(lines: [Str]) -> Text {
+pub fn read_lines(lines: [Text]) -> Capture { read_bytes(lines.join("\n")) }
+
+fn outline(lines: [Text]) -> Text {
   words: List<Text> = read_lines(lines).events.map(event => match event {
     :scan(_) => "scan"
     :measurement(measurement) => "{measurement.kind.name}"
@@ -159,7 +162,7 @@ test "a pause that isn't next to a wrong time is still a pause" {
 }
 
 test "each problem is reported with its line" {
-  lines = [
+  lines: List<Text> = [
     "2027-01-07 08:00:05 985.12",
     "2027-02-30 08:00:06 250 g",
     "2027-01-07 08:00:04 250 g",

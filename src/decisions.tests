@@ -2,7 +2,7 @@ import time
 
 const at = "2027-02-06 09:02:58"
 
-fn read_lines(lines: [Text]) -> Decisions {
+pub fn read_decisions(lines: [Text]) -> Decisions {
   var file = Decisions()
   for line in lines { file.add_line(line) }
   file
@@ -12,7 +12,7 @@ test "times, amounts and tags are read as in a capture" {
   stamp = each(at, "2027-02-06T09:02:58.000")
   amount = each("243.5 g", "0.2435 kg", "ST,+00243.5  g")
   tag = each("985.121002345701", "985 121002345701", "3D9.1C2C4D44E5")
-  file = read_lines([" {stamp} {amount}{each(" = ", "=", "\t=\t")}{tag}{each("", " # a = b")}"])
+  file = read_decisions([" {stamp} {amount}{each(" = ", "=", "\t=\t")}{tag}{each("", " # a = b")}"])
   moment = time.parse("2027-02-06T09:02:58Z") else panic("that's a time")
   expect file.readable == [
     Decision {
@@ -25,7 +25,8 @@ test "times, amounts and tags are read as in a capture" {
 }
 
 test "empty lines and comments are skipped, but counted" {
-  file = read_lines(["", " \t", "# {at} 1 g = discard", "# fishTANK 2", "{at} 27.9 cm = discard#"])
+  file =
+    read_decisions(["", " \t", "# {at} 1 g = discard", "# fishTANK 2", "{at} 27.9 cm = discard#"])
   expect file.readable.map(each => (each.place.line, each.reading.kind, each.verdict))
     == [(5, :length, :discard)]
   expect file.unreadable_lines.is_empty()
@@ -49,7 +50,7 @@ test "any other line is unreadable" {
     "# February\r{at} 243.5 g = discard",
     " Line 18, Raceway 2: more than one fish was scanned",
   )
-  file = read_lines(["", line])
+  file = read_decisions(["", line])
   expect file.readable.is_empty() and file.unreadable_lines == [Place { file: 0, line: 2 }]
 }
 

@@ -1,5 +1,5 @@
 // Harm to a capture may cost a fish its measurements, but it mustn't go unseen or settle a doubt.
-import ./capture { Capture, Problem }
+import ./capture { Problem, read_bytes, read_lines }
 import ./devices { Amount, Kind }
 import ./pairing
 import ./script { device_line, script_events, start_time }
@@ -7,12 +7,6 @@ import ./tags { Tag }
 
 const fish_a = "985.000000000001"
 const fish_b = "985.000000000002"
-
-fn read_lines(lines: [Text]) -> Capture {
-  var input = Capture(2m)
-  for line in lines { input.add_line(line) }
-  input
-}
 
 // Every script of seven steps, with two fish.
 fn all_scripts() -> List<Text> {
@@ -84,10 +78,8 @@ test "nothing is paired across a tank line that's joined to any comment or name"
   ending = each("e", "7", ".", "é", "TANK", "\u{feff}", "2027-01-07 08:00:02 250 g")
   joined = concat([start, text.filter(c => c != '\n'), ending, each("TANK 2", "TANK\t Pond 2")])
 
-  var input = Capture(2m)
-  input.add_line("2027-01-07 08:00:01 {fish_a}")
-  input.add_line(joined)
-  input.add_line("2027-01-07 08:00:03 198 g")
+  input =
+    read_bytes(concat(["2027-01-07 08:00:01 {fish_a}\n", joined, "\n2027-01-07 08:00:03 198 g"]))
   expect input.problems == [Problem { line: 2, fault: :run_together }]
   expect input.events[1..3] == [:tank_change(none), :damage]
   expect pairing.pair(input.events).uncertain.size == 1

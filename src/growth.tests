@@ -1,11 +1,10 @@
-import ./capture { Capture }
+import ./capture { read_lines }
 
 // Each visit is a date, and what the devices printed on it.
 fn histories_of(visits: [(Str, Str)]) -> List<History> {
-  var capture = Capture(2m)
-  for (date, lines) in visits {
-    for line in lines.split(';') { capture.add_line("{date} 08:00:00 {line}") }
-  }
+  capture = read_lines(visits.flat_map(((date, lines)) => {
+    lines.split(';').map(line => "{date} 08:00:00 {line}")
+  }))
 
   histories(capture.events, pairing.pair(capture.events).handlings)
 }
@@ -56,11 +55,8 @@ test "an uncertain weight is in no history" {
 }
 
 test "a record may start at a measurement, and records of one time are in the order of their lines" {
-  var capture = Capture(2m)
-  for line in ["100 g", "TANK 2", "985.000000000001", "101 g"] {
-    capture.add_line("2027-01-01 08:00:00 {line}")
-  }
-
+  lines = ["100 g", "TANK 2", "985.000000000001", "101 g"]
+  capture = read_lines(lines.map(line => "2027-01-01 08:00:00 {line}"))
   scanned = pairing.pair(capture.events).handlings[0]
   started = Handling { tag: scanned.tag, tank: none, start: 0, weight: 0 }
   records = histories(capture.events, [scanned, started])[0].records

@@ -1,21 +1,21 @@
-import ./capture { Capture }
-import ./decisions { Decisions }
+import ./capture { read_lines }
+import ./decisions { read_decisions }
 
 const at = "2027-01-07 08:00:00"
 
 // Returns the line of the measurement that each decision names, or 0 if it names none.
 fn lines_named(lines: Str, readings: [Text]) -> List<Int> {
-  var input = Capture(2m), file = Decisions()
-  for line in lines.split(';') { input.add_line("{at} {line}") }
-  for reading in readings { file.add_line("{reading} = discard") }
-  naming = name_measurements(input.events, pairing.pair(input.events), file.readable)
+  input = read_lines(lines.split(';').map(line => "{at} {line}"))
+  decisions = read_decisions(readings.map(reading => "{reading} = discard"))
+  naming = name_measurements(input.events, pairing.pair(input.events), decisions.readable)
 
   var found = List.filled(readings.size, 0)
   for position, decision in naming.named {
     found[decision.place.line - 1] = input.events[position].stamp().line
   }
 
-  expect naming.unmatched == file.readable.filter(decision => found[decision.place.line - 1] == 0)
+  expect naming.unmatched
+    == decisions.readable.filter(decision => found[decision.place.line - 1] == 0)
   found
 }
 

@@ -1,15 +1,15 @@
+import ./decisions { read_decisions }
 import ./script { device_line, letter_of, script_events, tag_of }
 
 // Each decision is a position and then a fish's letter, or - to discard, as in "2A 3-".
 fn settle_script(script: Str, choices: Str) -> Settlement {
   events = script_events(script)
-  var file = Decisions()
-  for choice in choices.words() {
+  lines = choices.words().map(choice => {
     verdict = if choice[1] == '-' { "discard" } else { tag_of(choice[1]).spell(:hex) }
-    file.add_line("{device_line(events[choice[0] - '0'])} = {verdict}{choice[2..]}")
-  }
+    "{device_line(events[choice[0] - '0'])} = {verdict}{choice[2..]}"
+  })
 
-  settle(events, pairing.pair(events), file)
+  settle(events, pairing.pair(events), read_decisions(lines))
 }
 
 // Gives each record's fish and start, and then the positions of its weight and its length.

@@ -1,6 +1,6 @@
 // Damaged lines, lines that have run together, and times that go back.
 import server/scenarios { run_command }
-import ../capture { Capture }
+import ../capture { read_bytes }
 import ../main { expect_report, printed_rows, sample, stamped, with_tool }
 import ../report { Report }
 
@@ -16,9 +16,7 @@ test "a damaged line is named, and the rest is still reported" with scenarios {
 test "a capture with a damaged byte still gets a report" (position: u16, new_byte: u8) {
   var input = copy sample
   input[Int(position) % input.size] = new_byte
-  var damaged = Capture(2m)
-  for line in input.split('\n') { damaged.add_line(line) }
-  expect Report(damaged.events, :decimal).text().starts_with("Growth histories")
+  expect Report(read_bytes(input).events, :decimal).text().starts_with("Growth histories")
 }
 
 test "nothing is paired across a tank line that ran on from a comment" with scenarios {
