@@ -29,20 +29,20 @@ fn without_marks(line: [u8]) -> [u8] {
 }
 
 fn read_capture(options: Options) -> Capture {
-  var lines = Capture(options.max_pause)
-  io.reader_or_stdin(options.file?.path()).each_line(f: line => lines.add_line(without_marks(line)))
-  lines
+  var input = Capture(options.max_pause)
+  io.reader_or_stdin(options.file?.path()).each_line(f: line => input.add_line(without_marks(line)))
+  input
 }
 
 fn make_report(input: Capture, options: Options) -> Report {
   if options.settle.is_empty() { return Report(input.events, options.spelling) }
-  var lines = Decisions()
+  var decisions = Decisions()
   for file in options.settle {
-    io.reader(file.path()).each_line(f: line => lines.add_line(without_marks(line)))
-    lines.end_file()
+    io.reader(file.path()).each_line(f: line => decisions.add_line(without_marks(line)))
+    decisions.end_file()
   }
 
-  Report.with_decisions(input.events, lines, options.spelling)
+  Report.with_decisions(input.events, decisions, options.spelling)
 }
 
 fn refuse(wrong: WrongDecisions, files: [cli.File]) -> u8 {

@@ -25,17 +25,17 @@ pub fn Report.new(events: [Event], spelling: Spelling) -> Report {
   Report { events, pairing: pairing.pair(events), settled: none, spelling }
 }
 
-pub fn Report.with_decisions(events: [Event], file: Decisions, spelling: Spelling) -> Report {
+pub fn Report.with_decisions(events: [Event], decisions: Decisions, spelling: Spelling) -> Report {
   from events
   claim if succeeds {
     result.events == events
       and result.spelling == spelling
       and result.settled is some(settled)
-      and settling.settle(events, pairing.pair(events), file)
+      and settling.settle(events, pairing.pair(events), decisions)
         == Settlement { pairing: result.pairing, settled }
   }
 
-  Settlement { pairing: moved, settled } = settling.settle(events, pairing.pair(events), file)
+  Settlement { pairing: moved, settled } = settling.settle(events, pairing.pair(events), decisions)
   Report { events, pairing: moved, settled, spelling }
 }
 

@@ -26,7 +26,7 @@ pub data Settled { measurement: Size, tank: Text?, verdict: Verdict }
 pub data Settlement { pairing: Pairing, settled: List<Settled> }
 
 // Fails with every wrong decision, in the order of their files and lines.
-pub fn settle(events: [Event], paired: Pairing, file: Decisions) -> Settlement {
+pub fn settle(events: [Event], paired: Pairing, decisions: Decisions) -> Settlement {
   proved require every handling in paired.handlings { is_proper(events, handling) }
   proved require every position, event in events {
     if event is :measurement(_) { mentions(paired, position) == 1 }
@@ -63,28 +63,31 @@ pub fn settle(events: [Event], paired: Pairing, file: Decisions) -> Settlement {
     }
   }
 
+  // The uncertain list loses just what's settled, and the rest keep their reasons and candidates.
   claim if succeeds {
     result.pairing.scans == paired.scans
       and result.pairing.uncertain
         == paired.uncertain.filter(entry => not is_settled(result.settled, entry.measurement))
   }
 
+  // A reprint that isn't settled still counts as part of its weighing.
   claim if succeeds {
     result.pairing.reprints
       == paired.reprints.filter(position => not is_settled(result.settled, position))
   }
 
-  // Nothing is settled without a decision that names it, and no decision is passed over.
+  // Nothing is settled without a decision that names it.
   claim if succeeds {
     every entry in result.settled {
-      any decision in file.readable { carries_out(events, entry, decision) }
+      any decision in decisions.readable { carries_out(events, entry, decision) }
     }
   }
 
+  // No decision is passed over.
   claim if succeeds {
-    file.unreadable_lines.is_empty()
-      and result.settled.size == file.readable.size
-      and every decision in file.readable {
+    decisions.unreadable_lines.is_empty()
+      and result.settled.size == decisions.readable.size
+      and every decision in decisions.readable {
         any entry in result.settled { carries_out(events, entry, decision) }
       }
   }
@@ -104,8 +107,8 @@ pub fn settle(events: [Event], paired: Pairing, file: Decisions) -> Settlement {
     every handling in result.pairing.handlings { is_proper(events, handling) }
   }
 
-  found = naming.name_measurements(events, paired, file.readable)
-  var mistakes = file.unreadable_lines.map(place => Mistake { place, fault: :unreadable })
+  found = naming.name_measurements(events, paired, decisions.readable)
+  var mistakes = decisions.unreadable_lines.map(place => Mistake { place, fault: :unreadable })
   mistakes += found.unmatched.map(each => Mistake { place: each.place, fault: :no_measurement })
 
   scanned = Set.of(paired.handlings.map(handling => handling.tag))
@@ -117,7 +120,7 @@ pub fn settle(events: [Event], paired: Pairing, file: Decisions) -> Settlement {
   for position, event in events {
     invariant records.events == events and tank == tank_at(events, position)
     invariant if mistakes.is_empty() {
-      file.unreadable_lines.is_empty() and found.unmatched.is_empty()
+      decisions.unreadable_lines.is_empty() and found.unmatched.is_empty()
     }
 
     invariant every entry in settled {
@@ -140,9 +143,9 @@ pub fn settle(events: [Event], paired: Pairing, file: Decisions) -> Settlement {
 
     invariant if mistakes.is_empty() {
       every at: Size {
-        owners(records.handlings, at) + discards(settled, at)
+        count_records_with(records.handlings, at) + discards(settled, at)
           == if not found.named.has(at) {
-            owners(paired.handlings, at)
+            count_records_with(paired.handlings, at)
           } else if at < position {
             1
           } else {
@@ -205,7 +208,7 @@ fn without(handling: Handling, named: Map<Size, Decision>) -> Handling {
 
 // Returns the fish that keeps each weight, or that's given each measurement, by its position.
 fn takers_of(kept: [Handling], named: Map<Size, Decision>) -> Map<Size, Tag> {
-  proved require every at: Size { owners(kept, at) + Int(named.has(at)) <= 1 }
+  proved require every at: Size { count_records_with(kept, at) + Int(named.has(at)) <= 1 }
   claim every handling in kept {
     if handling.weight is some(at) { result.get(at) == some(handling.tag) }
   }
@@ -305,9 +308,13 @@ fn visit_at(events: [Event], stretches: [Size], tag: Tag, position: Size) -> Vis
 // Returns the fish's record that the measurement at `position` joins, and starts one if need be.
 fn Records.record_for(edit self, tag: Tag, tank: Text?, position: Size) -> Size {
   proved require tank == tank_at(@events, position)
+
+  // The only change is that an empty record may be added.
   claim @events == old @events and result < @handlings.size
   claim @handlings == old @handlings
     or @handlings == old @handlings + [Handling { tag, tank, start: position }]
+
+  // The record is that fish's, with the measurement's date and no tank change between them.
   claim @handlings[result].tag == tag
     and date_at(@events, @handlings[result].start) == date_at(@events, position)
     and share_a_tank(@events, @handlings[result].start, position)
@@ -326,6 +333,8 @@ fn Records.record_for(edit self, tag: Tag, tank: Text?, position: Size) -> Size 
 // Returns false if the fish's record already has a measurement of that kind.
 fn Records.give(edit self, tag: Tag, tank: Text?, position: Size) -> Bool {
   proved require tank == tank_at(@events, position)
+
+  // Every record stays, and keeps what it had.
   claim @events == old @events and @handlings.size >= (old @handlings).size
   claim every i, before in old @handlings {
     is_same_record(before, @handlings[i]) and every at: Int {
@@ -333,16 +342,20 @@ fn Records.give(edit self, tag: Tag, tank: Text?, position: Size) -> Bool {
     }
   }
 
+  // If it returns true, just one more record has this measurement. Nothing else is added to any.
   claim every at: Int {
-    owners(@handlings, at) == owners(old @handlings, at) + Int(result and at == position)
+    count_records_with(@handlings, at)
+      == count_records_with(old @handlings, at) + Int(result and at == position)
   }
 
+  // A weight that's new to a record is this one, and the record is this fish's.
   claim every i, handling in @handlings {
     if handling.weight is some(at) {
       (at == position and handling.tag == tag) or (old @handlings).get(i)?.weight == some(at)
     }
   }
 
+  // If it returns true, one of this fish's records of that date has the measurement.
   claim if result { is_given(@events, @handlings, position, tag) }
 
   index = @record_for(tag, tank, position)

@@ -33,7 +33,7 @@ spec fn is_settled(settled: [Settled], position: Int) -> Bool {
   any entry in settled { entry.measurement == position }
 }
 
-spec fn owners(handlings: [Handling], position: Int) -> Int {
+spec fn count_records_with(handlings: [Handling], position: Int) -> Int {
   handlings.count(handling => owns(handling, position))
 }
 

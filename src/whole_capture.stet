@@ -34,7 +34,7 @@ spec fn is_in_line_order(events: [Event]) -> Bool {
   }
 }
 
-// Reads the lines in turn, as main does.
+// A copy of main's reading loop, except that it doesn't drop byte-order marks.
 pub fn events_of(lines: [List<u8>], max_pause: Duration) -> List<Event> {
   claim every index, line in lines {
     if says_tank(line) { changes_tank_at(result, index + 1) }
@@ -101,7 +101,11 @@ pub proof fn nothing_is_paired_across_a_tank_line(lines: [List<u8>], max_pause: 
 }
 
 // That holds after any decisions too, whichever side of the measurement its record starts on.
-pub fn settled_records(lines: [List<u8>], max_pause: Duration, file: Decisions) -> List<Handling> {
+pub fn settled_records(
+  lines: [List<u8>],
+  max_pause: Duration,
+  decisions: Decisions,
+) -> List<Handling> {
   spec all = events_of(lines, max_pause)
   claim if succeeds {
     every handling in result {
@@ -116,7 +120,7 @@ pub fn settled_records(lines: [List<u8>], max_pause: Duration, file: Decisions) 
   }
 
   events = events_of(lines, max_pause)
-  settling.settle(events, pairing.pair(events), file).pairing.handlings
+  settling.settle(events, pairing.pair(events), decisions).pairing.handlings
 }
 
 // Only a decision pairs it across a line that couldn't be read, which may be a tank line that has

@@ -6,11 +6,11 @@ part of report
 data Latest { amount: Amount, date: time.Date }
 
 pub fn Report.worksheet(self) -> Text {
-  owners = @owners()
+  record_at = @records_by_position()
   var latest = Map<(Tag, Kind), Latest>(), done: Size = 0, text = ""
   for entry in @pairing.uncertain {
     for position in done..entry.measurement {
-      index = owners[position] else continue
+      index = record_at[position] else continue
       handling = @pairing.handlings[index]
       measurement = @events[position].as_measurement()
       date = time.date(@events[handling.start].stamp().at)
@@ -26,14 +26,14 @@ pub fn Report.worksheet(self) -> Text {
 }
 
 // For each event, returns the handling that has it as its weight or its length.
-fn Report.owners(self) -> List<Size?> {
-  var owners: List<Size?> = List.filled(@events.size, none)
+fn Report.records_by_position(self) -> List<Size?> {
+  var record_at: List<Size?> = List.filled(@events.size, none)
   for index, handling in @pairing.handlings {
-    if handling.weight is some(position) { owners[position] = index }
-    if handling.length is some(position) { owners[position] = index }
+    if handling.weight is some(position) { record_at[position] = index }
+    if handling.length is some(position) { record_at[position] = index }
   }
 
-  owners
+  record_at
 }
 
 fn Report.worksheet_block(self, entry: Uncertain, latest: Map<(Tag, Kind), Latest>) -> Text {
