@@ -1,5 +1,5 @@
 // Carries out the decisions on a capture that has been paired.
-part settling_terms
+part weighings, settling_terms
 
 import time
 import ./capture { Event }
@@ -113,8 +113,7 @@ pub fn settle(events: [Event], paired: Pairing, decisions: Decisions) -> Settlem
 
   scanned = Set.of(paired.handlings.map(handling => handling.tag))
   var records = Records(events, paired.handlings.map(handling => without(handling, found.named)))
-  takers = takers_of(records.handlings, found.named)
-  contested = contested_reprints(events, paired.reprints, takers)
+  var weighings = Weighings(events, paired.reprints, records.handlings)
   var settled = List<Settled>()
   var tank: Text? = none
   for position, event in events {
@@ -162,19 +161,17 @@ pub fn settle(events: [Event], paired: Pairing, decisions: Decisions) -> Settlem
       }
     }
 
-    invariant every handling in records.handlings {
-      if handling.weight is some(at) {
-        takers.get(at) == some(handling.tag) and not contested.has(at)
-      }
-    }
+    invariant are_first_lines(events, paired.reprints, weighings.first_lines)
+    invariant weighings.agree_with(records.handlings)
 
     if event is :tank_change(name) { tank = name }
     decision = found.named.get(position) else continue
     settled.push(Settled { measurement: position, tank, verdict: decision.verdict })
     :give(tag) = decision.verdict else continue
+    is_another_fishs = event.as_measurement().kind == :weight and not weighings.give(tag, position)
     if not scanned.has(tag) {
       mistakes.push(Mistake { place: decision.place, fault: :never_scanned })
-    } else if contested.has(position) {
+    } else if is_another_fishs {
       mistakes.push(Mistake { place: decision.place, fault: :another_fish })
     } else if not records.give(tag, tank, position) {
       mistakes.push(Mistake { place: decision.place, fault: :already_has })
@@ -204,56 +201,6 @@ fn without(handling: Handling, named: Map<Size, Decision>) -> Handling {
     weight: if handling.weight is some(at) and named.has(at) { none } else { handling.weight },
     length: if handling.length is some(at) and named.has(at) { none } else { handling.length },
   }
-}
-
-// Returns the fish that keeps each weight, or that's given each measurement, by its position.
-fn takers_of(kept: [Handling], named: Map<Size, Decision>) -> Map<Size, Tag> {
-  proved require every at: Size { count_records_with(kept, at) + Int(named.has(at)) <= 1 }
-  claim every handling in kept {
-    if handling.weight is some(at) { result.get(at) == some(handling.tag) }
-  }
-
-  claim every at, decision in named {
-    if decision.verdict is :give(tag) { result.get(at) == some(tag) }
-  }
-
-  var takers = Map<Size, Tag>()
-  for handling in kept {
-    if handling.weight is some(at) { takers[at] = handling.tag }
-  }
-
-  for at, decision in named {
-    if decision.verdict is :give(tag) { takers[at] = tag }
-  }
-
-  takers
-}
-
-// Returns the reprints that are given to another fish than the first to take their weighing.
-fn contested_reprints(events: [Event], reprints: [Size], takers: Map<Size, Tag>) -> Set<Size> {
-  claim every position in result { reprints.has(position) }
-  claim agree_on_weighings(events, reprints, takers, result, events.size)
-
-  is_reprint = Set.of(reprints)
-  var contested = Set<Size>(), first_taker: Tag? = none
-  for position, event in events {
-    invariant every at in contested { at < position and reprints.has(at) }
-    invariant agree_on_weighings(events, reprints, takers, contested, position)
-    invariant every at in 0..position {
-      if is_uncontested(events, takers, contested, at)
-          and share_a_weighing(events, reprints, at, position - 1) {
-        takers.get(at) == first_taker
-      }
-    }
-
-    if event is not :measurement(_) { continue }
-    if not is_reprint.has(position) { first_taker = none }
-    taker = takers.get(position) else continue
-    if first_taker is none { first_taker = taker }
-    if first_taker != taker { contested.add(position) }
-  }
-
-  contested
 }
 
 // One fish on one date, between one tank change and the next. A measurement can only join a record

@@ -48,33 +48,26 @@ spec fn share_a_weighing(events: [Event], reprints: [Size], first: Int, last: In
   }
 }
 
-spec fn is_uncontested(
-  events: [Event],
-  takers: Map<Size, Tag>,
-  contested: Set<Size>,
-  position: Size,
-) -> Bool {
-  events.get(position) is some(:measurement(_))
-    and takers.has(position)
-    and not contested.has(position)
+// Whether all the lines of a weighing have the same first line, and one that's no reprint is its
+// own.
+spec fn are_first_lines(events: [Event], reprints: [Size], first_lines: [Size]) -> Bool {
+  first_lines.size == events.size and every last, event in events {
+    (if event is :measurement(_) and not reprints.has(last) { first_lines[last] == last })
+      and every first in 0..last {
+        if share_a_weighing(events, reprints, first, last) {
+          first_lines[first] == first_lines[last]
+        }
+      }
+  }
 }
 
-// Whether the lines of each weighing before `end` all go to one fish, apart from those contested.
-spec fn agree_on_weighings(
-  events: [Event],
-  reprints: [Size],
-  takers: Map<Size, Tag>,
-  contested: Set<Size>,
-  end: Size,
-) -> Bool {
-  every first in 0..end {
-    every last in first..end {
-      if is_uncontested(events, takers, contested, first)
-          and is_uncontested(events, takers, contested, last)
-          and share_a_weighing(events, reprints, first, last) {
-        takers.get(first) == takers.get(last)
-      }
-    }
+// The fish that has the weighing of the weight at `position`.
+spec fn Weighings.fish_at(self, position: Int) -> Tag? { @fish.get(try @first_lines.get(position)) }
+
+// Whether each record's weight is of a weighing that its own fish has.
+spec fn Weighings.agree_with(self, handlings: [Handling]) -> Bool {
+  every handling in handlings {
+    if handling.weight is some(at) { @fish_at(at) == some(handling.tag) }
   }
 }
 
