@@ -108,91 +108,110 @@ pub fn settle(events: [Event], paired: Pairing, decisions: Decisions) -> Settlem
   }
 
   found = naming.name_measurements(events, paired, decisions.readable)
+  settled = list_settled(events, found.named)
+  Moved { handlings, refused } = move_measurements(events, paired, found.named, settled)
+
   var mistakes = decisions.unreadable_lines.map(place => Mistake { place, fault: :unreadable })
   mistakes += found.unmatched.map(each => Mistake { place: each.place, fault: :no_measurement })
-
-  scanned = Set.of(paired.handlings.map(handling => handling.tag))
-  var records = Records(events, paired.handlings.map(handling => without(handling, found.named)))
-  var weighings = Weighings(events, paired.reprints, records.handlings)
-  var settled = List<Settled>()
-  var tank: Text? = none
-  for position, event in events {
-    invariant records.events == events and tank == tank_at(events, position)
-    invariant if mistakes.is_empty() {
-      decisions.unreadable_lines.is_empty() and found.unmatched.is_empty()
-    }
-
-    invariant every entry in settled {
-      entry.measurement < position
-        and entry.tank == tank_at(events, entry.measurement)
-        and found.named.get(entry.measurement)?.verdict == some(entry.verdict)
-    }
-
-    invariant every at, _ in found.named {
-      if at < position { is_settled(settled, at) }
-    }
-
-    invariant settled.size == found.named.keys().count(at => at < position)
-    invariant records.handlings.size >= paired.handlings.size
-    invariant every i, before in paired.handlings {
-      is_same_record(before, records.handlings[i]) and every at: Size {
-        if not found.named.has(at) { owns(records.handlings[i], at) == owns(before, at) }
-      }
-    }
-
-    invariant if mistakes.is_empty() {
-      every at: Size {
-        count_records_with(records.handlings, at) + discards(settled, at)
-          == if not found.named.has(at) {
-            count_records_with(paired.handlings, at)
-          } else if at < position {
-            1
-          } else {
-            0
-          }
-      }
-    }
-
-    invariant if mistakes.is_empty() {
-      every entry in settled {
-        if entry.verdict is :give(tag) {
-          is_given(events, records.handlings, entry.measurement, tag)
-        }
-      }
-    }
-
-    invariant are_first_lines(events, paired.reprints, weighings.first_lines)
-    invariant weighings.agree_with(records.handlings)
-
-    if event is :tank_change(name) { tank = name }
-    decision = found.named.get(position) else continue
-    settled.push(Settled { measurement: position, tank, verdict: decision.verdict })
-    :give(tag) = decision.verdict else continue
-    is_another_fishs = event.as_measurement().kind == :weight and not weighings.give(tag, position)
-    if not scanned.has(tag) {
-      mistakes.push(Mistake { place: decision.place, fault: :never_scanned })
-    } else if is_another_fishs {
-      mistakes.push(Mistake { place: decision.place, fault: :another_fish })
-    } else if not records.give(tag, tank, position) {
-      mistakes.push(Mistake { place: decision.place, fault: :already_has })
-    }
-  }
-
+  mistakes += refused
   if not mistakes.is_empty() {
     fail WrongDecisions { mistakes: mistakes.sorted_by(mistake => mistake.place) }
   }
 
   uncertain = paired.uncertain.filter(entry => not found.named.has(entry.measurement))
   reprints = paired.reprints.filter(position => not found.named.has(position))
-  Settlement {
-    pairing: Pairing {
-      handlings: take records.handlings,
-      uncertain,
-      reprints,
-      scans: paired.scans,
-    },
-    settled,
+  Settlement { pairing: Pairing { handlings, uncertain, reprints, scans: paired.scans }, settled }
+}
+
+// Lists the named measurements in capture order.
+fn list_settled(events: [Event], named: Map<Size, Decision>) -> List<Settled> {
+  proved require every at, _ in named { events.get(at) is some(:measurement(_)) }
+  claim lists_named(events, named, result, events.size) and result.size == named.size
+
+  var settled = List<Settled>(), tank: Text? = none
+  for position, event in events {
+    invariant tank == tank_at(events, position) and lists_named(events, named, settled, position)
+    invariant settled.size == named.keys().count(at => at < position)
+
+    if event is :tank_change(name) { tank = name }
+    decision = named.get(position) else continue
+    settled.push(Settled { measurement: position, tank, verdict: decision.verdict })
   }
+
+  settled
+}
+
+data Moved { handlings: List<Handling>, refused: List<Mistake> }
+
+// Takes every named measurement from its record, and then gives each to its fish, in capture order.
+fn move_measurements(
+  events: [Event],
+  paired: Pairing,
+  named: Map<Size, Decision>,
+  settled: [Settled],
+) -> Moved {
+  proved require every handling in paired.handlings { is_proper(events, handling) }
+  proved require every position, event in events {
+    if event is :measurement(_) { mentions(paired, position) == 1 }
+  }
+
+  proved require lists_named(events, named, settled, events.size)
+
+  // No record has a measurement from across a tank change.
+  claim every handling in result.handlings { is_proper(events, handling) }
+
+  // Every record stays, and so does each measurement that isn't named.
+  claim keeps_unnamed(paired.handlings, result.handlings, named)
+
+  // Each weighing has at most one fish.
+  claim every one in result.handlings {
+    every other in result.handlings {
+      if one.weight is some(first) and other.weight is some(last) {
+        if share_a_weighing(events, paired.reprints, first, last) { one.tag == other.tag }
+      }
+    }
+  }
+
+  // Unless a decision is refused, each named measurement is where its verdict says, and only there.
+  claim if result.refused.is_empty() { are_moved(events, result.handlings, named, settled) }
+
+  scanned = Set.of(paired.handlings.map(handling => handling.tag))
+  var records = Records(events, paired.handlings.map(handling => without(handling, named)))
+  var weighings = Weighings(events, paired.reprints, records.handlings)
+  var refused = List<Mistake>()
+  for done, entry in settled {
+    invariant records.events == events and keeps_unnamed(paired.handlings, records.handlings, named)
+    invariant are_first_lines(events, paired.reprints, weighings.first_lines)
+    invariant weighings.agree_with(records.handlings)
+    invariant if refused.is_empty() { are_moved(events, records.handlings, named, settled[..done]) }
+
+    :give(tag) = entry.verdict else continue
+    fault = give(edit records, edit weighings, scanned, entry, tag) else continue
+    refused.push(Mistake { place: named[entry.measurement].place, fault })
+  }
+
+  Moved { handlings: take records.handlings, refused }
+}
+
+// Gives one measurement to a fish, or returns why it can't.
+fn give(
+  edit records: Records,
+  edit weighings: Weighings,
+  scanned: Set<Tag>,
+  entry: Settled,
+  tag: Tag,
+) -> Fault? {
+  proved require entry.tank == tank_at(records.events, entry.measurement)
+
+  // Even a wrong decision takes its weighing, so that the others are judged as they will be once
+  // it's corrected.
+  is_weight = records.events[entry.measurement].as_measurement().kind == :weight
+  is_taken = is_weight and not weighings.give(tag, entry.measurement)
+
+  if not scanned.has(tag) { return :never_scanned }
+  if is_taken { return :another_fish }
+  if not records.give(tag, entry.tank, entry.measurement) { return :already_has }
+  none
 }
 
 fn without(handling: Handling, named: Map<Size, Decision>) -> Handling {

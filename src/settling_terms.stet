@@ -41,6 +41,50 @@ spec fn discards(settled: [Settled], position: Int) -> Int {
   settled.count(entry => entry.measurement == position and entry.verdict is :discard)
 }
 
+// Whether `settled` has each measurement before `end` that's named, once and in order, with its own
+// tank and its decision's verdict.
+spec fn lists_named(
+  events: [Event],
+  named: Map<Size, Decision>,
+  settled: [Settled],
+  end: Int,
+) -> Bool {
+  (every at, _ in named { at >= end or is_settled(settled, at) }) and every j, entry in settled {
+    entry.measurement < end
+      and events.get(entry.measurement) is some(:measurement(_))
+      and entry.tank == tank_at(events, entry.measurement)
+      and named.get(entry.measurement)?.verdict == some(entry.verdict)
+      and every i in 0..j { settled[i].measurement < entry.measurement }
+  }
+}
+
+// Whether every record stays, and each measurement that isn't named is in just the records it was.
+spec fn keeps_unnamed(before: [Handling], after: [Handling], named: Map<Size, Decision>) -> Bool {
+  after.size >= before.size
+    and (every i, handling in before { is_same_record(handling, after[i]) })
+    and every at: Size {
+      named.has(at)
+        or (count_records_with(after, at) == count_records_with(before, at)
+          and every i, handling in before { owns(after[i], at) == owns(handling, at) })
+    }
+}
+
+// Whether each of `done` is discarded or in just one record, which is its fish's, and the other
+// named measurements are in none.
+spec fn are_moved(
+  events: [Event],
+  handlings: [Handling],
+  named: Map<Size, Decision>,
+  done: [Settled],
+) -> Bool {
+  (every at, _ in named {
+    count_records_with(handlings, at) + discards(done, at) == Int(is_settled(done, at))
+  })
+    and every entry in done {
+      if entry.verdict is :give(tag) { is_given(events, handlings, entry.measurement, tag) }
+    }
+}
+
 // Whether each measurement after `first`, up to and including `last`, is a reprint.
 spec fn share_a_weighing(events: [Event], reprints: [Size], first: Int, last: Int) -> Bool {
   first <= last and every position, event in events {
