@@ -45,8 +45,7 @@ pub fn name_measurements(events: [Event], paired: Pairing, all: [Decision]) -> N
     }
 
     edit queue = queues.get(decision.reading) else panic("each decision's reading has a queue")
-    drop_named(edit queue, naming.named)
-    match queue.first() {
+    match queue.pop_front() {
       some(position) => naming.named[position] = decision
       none => naming.unmatched.push(decision)
     }
@@ -55,45 +54,57 @@ pub fn name_measurements(events: [Event], paired: Pairing, all: [Decision]) -> N
   naming
 }
 
-// Whether the queue has only measurements with that reading, and all of them that aren't yet named.
+// Whether the queue has each measurement with that reading that isn't yet named, once, and no
+// other.
 spec fn is_queue_of(
   events: [Event],
   reading: Reading,
   queue: Deque<Size>,
   named: Map<Size, Decision>,
 ) -> Bool {
-  (every position in queue { is_read_as(events, position, reading) })
-    and every position in 0..events.size {
-      if is_read_as(events, position, reading) { queue.has(position) or named.has(position) }
-    }
+  every position: Size {
+    times_queued(queue, position)
+      == Int(is_read_as(events, position, reading) and not named.has(position))
+  }
 }
 
-fn drop_named(edit queue: Deque<Size>, named: Map<Size, Decision>) {
-  claim every position in queue { (old queue).has(position) }
-  claim every position in old queue { queue.has(position) or named.has(position) }
-  claim if queue.first() is some(position) { not named.has(position) }
-
-  while queue.first() is some(position) and named.has(position) { queue.pop_front() }
+spec fn times_queued(queue: Deque<Size>, position: Size) -> Int {
+  queue.count(each => each == position)
 }
 
 // For each decision's reading, lists the uncertain measurements and the reprints that have it, and
-// then all that do.
+// then those that are in a record. Each group is in capture order.
 fn matches(events: [Event], paired: Pairing, all: [Decision]) -> Map<Reading, Deque<Size>> {
-  claim every reading, queue in result {
-    every position in queue { is_read_as(events, position, reading) }
-  }
+  claim every reading, queue in result { is_queue_of(events, reading, queue, Map()) }
 
-  claim every reading, queue in result {
-    every position in 0..events.size {
-      if is_read_as(events, position, reading) { queue.has(position) }
-    }
-  }
+  var is_in_record = List.filled(events.size, true)
+  for entry in paired.uncertain { is_in_record[entry.measurement] = false }
+  for position in paired.reprints { is_in_record[position] = false }
 
   var queues = Map<Reading, Deque<Size>>()
   for decision in all { queues[decision.reading] = Deque() }
-  unassigned = paired.uncertain.map(entry => entry.measurement) + paired.reprints
-  for position in unassigned.sorted() { enqueue(edit queues, events, position) }
-  for position in 0..events.size { enqueue(edit queues, events, position) }
+  for position in 0..events.size {
+    invariant every reading, queue in queues {
+      every at: Size {
+        times_queued(queue, at)
+          == Int(is_read_as(events, at, reading) and at < position and not is_in_record[at])
+      }
+    }
+
+    if not is_in_record[position] { enqueue(edit queues, events, position) }
+  }
+
+  for position in 0..events.size {
+    invariant every reading, queue in queues {
+      every at: Size {
+        times_queued(queue, at)
+          == Int(is_read_as(events, at, reading) and (at < position or not is_in_record[at]))
+      }
+    }
+
+    if is_in_record[position] { enqueue(edit queues, events, position) }
+  }
+
   queues
 }
 
