@@ -62,24 +62,19 @@ const history_columns: List<(Str, Content)> = [
   ("mm/day", :number),
 ]
 
-const uncertain_columns: List<(Str, Content)> = [
+// The uncertain list and the settled one both begin with these.
+const measurement_columns: List<(Str, Content)> = [
   ("Time", :time),
   ("Line", :number),
   ("Tank", :words),
   ("Amount", :number),
   ("Unit", :words),
-  ("Why", :words),
-  ("Scanned fish", :code),
 ]
 
-const settled_columns: List<(Str, Content)> = [
-  ("Time", :time),
-  ("Line", :number),
-  ("Tank", :words),
-  ("Amount", :number),
-  ("Unit", :words),
-  ("Decision", :code),
-]
+const uncertain_columns: List<(Str, Content)> =
+  measurement_columns + [("Why", :words), ("Scanned fish", :code)]
+
+const settled_columns: List<(Str, Content)> = measurement_columns + [("Decision", :code)]
 
 fn Report.history_sheet(self) -> Sheet {
   // Each handling has one row, with its own fish's tag and its own weight and length.
@@ -135,46 +130,62 @@ fn point_cells(point: Point?) -> List<Text> {
   [number(point?.amount), number(point?.gain?.amount), number(point?.gain?.per_day)]
 }
 
+// Begins a row with the cells of `measurement_columns`. It has room for just `width` cells, since
+// letting each row grow would make a long list slower and larger.
+fn Report.begin_row(self, position: Size, tank: Text?, width: Size) -> List<Text> {
+  measurement = @events[position].as_measurement()
+  var row = List<Text>()
+  row.reserve(width)
+  row.push(clock(measurement.at))
+  row.push("{measurement.line}")
+  row.push(tank else "")
+  row.push(number(measurement.amount))
+  row.push(measurement.kind.unit)
+  row
+}
+
+// Whether the row has this measurement in its columns Line, Tank, Amount and Unit.
+spec fn Report.shows_measurement(self, row: [Text], position: Size, tank: Text?) -> Bool {
+  @events.get(position) is some(:measurement(measurement))
+    and row.size >= 5
+    and row[1] == "{measurement.line}"
+    and row[2] == (tank else "")
+    and row[3] == number(measurement.amount)
+    and row[4] == measurement.kind.unit
+}
+
 fn Report.uncertain_sheet(self) -> Sheet {
   // Each uncertain measurement has one row, with its own line, amount and unit.
   claim result.columns == uncertain_columns and result.rows.size == @pairing.uncertain.size
   claim every i, entry in @pairing.uncertain {
-    @events[entry.measurement] is :measurement(measurement)
-      and result.rows[i].size == 7
-      and result.rows[i][1] == "{measurement.line}"
-      and result.rows[i][2] == (entry.tank else "")
-      and result.rows[i][3] == number(measurement.amount)
-      and result.rows[i][4] == measurement.kind.unit
+    result.rows[i].size == 7 and @shows_measurement(result.rows[i], entry.measurement, entry.tank)
   }
 
-  Sheet { columns: uncertain_columns, rows: @pairing.uncertain.map(entry => @uncertain_row(entry)) }
+  rows = @pairing.uncertain.map(entry => {
+    var row = @begin_row(entry.measurement, entry.tank, uncertain_columns.size)
+    row.push(entry.reason.message)
+    row.push(@candidates(entry).spell(@spelling))
+    row
+  })
+
+  Sheet { columns: uncertain_columns, rows }
 }
 
-fn Report.uncertain_row(self, entry: Uncertain) -> List<Text> {
-  measurement = @events[entry.measurement].as_measurement()
-  [
-    clock(measurement.at),
-    "{measurement.line}",
-    entry.tank else "",
-    number(measurement.amount),
-    measurement.kind.unit,
-    entry.reason.message,
-    @candidates(entry),
-  ]
-}
+// The scanned fish that an uncertain measurement may belong to. If it has more scans than can be
+// named, `others_from` is the line of the first.
+data Candidates { named: List<Tag>, others_from: Int? }
 
-fn Report.named_candidates(self, entry: Uncertain) -> List<Tag> {
+fn Report.candidates(self, entry: Uncertain) -> Candidates {
   scans = @pairing.scans[entry.candidates_from..entry.candidates_to]
+  latest = scans.last_items(max_named_candidates)
   var named = List<Tag>()
-  for scan in scans.last_items(max_named_candidates) { named.push_unique(scan.tag) }
-  named
+  for scan in latest { named.push_unique(scan.tag) }
+  Candidates { named, others_from: if latest.size < scans.size { scans[0].line } else { none } }
 }
 
-fn Report.candidates(self, entry: Uncertain) -> Text {
-  scans = @pairing.scans[entry.candidates_from..entry.candidates_to]
-  var names = @named_candidates(entry).map(tag => tag.spell(@spelling))
-  if scans.size > max_named_candidates { names.push("another since line {scans[0].line}") }
-
+fn Candidates.spell(self, spelling: Spelling) -> Text {
+  var names = @named.map(tag => tag.spell(spelling))
+  if @others_from is some(line) { names.push("another since line {line}") }
   names.join(" or ")
 }
 
@@ -183,31 +194,21 @@ fn Report.settled_sheet(self) -> Sheet {
   claim result.columns == settled_columns and result.rows.size == (@settled?.size else 0)
   claim if @settled is some(entries) {
     every i, entry in entries {
-      @events[entry.measurement] is :measurement(measurement)
-        and result.rows[i].size == 6
-        and result.rows[i][1] == "{measurement.line}"
-        and result.rows[i][2] == (entry.tank else "")
-        and result.rows[i][3] == number(measurement.amount)
-        and result.rows[i][4] == measurement.kind.unit
+      result.rows[i].size == 6
+        and @shows_measurement(result.rows[i], entry.measurement, entry.tank)
         and result.rows[i][5]
           == if entry.verdict is :give(tag) { tag.spell(@spelling) } else { "discard" }
     }
   }
 
   settled = @settled else return Sheet { columns: settled_columns, rows: [] }
-  Sheet { columns: settled_columns, rows: settled.map(entry => @settled_row(entry)) }
-}
+  rows = settled.map(entry => {
+    var row = @begin_row(entry.measurement, entry.tank, settled_columns.size)
+    row.push(entry.verdict.spell(@spelling))
+    row
+  })
 
-fn Report.settled_row(self, entry: Settled) -> List<Text> {
-  measurement = @events[entry.measurement].as_measurement()
-  [
-    clock(measurement.at),
-    "{measurement.line}",
-    entry.tank else "",
-    number(measurement.amount),
-    measurement.kind.unit,
-    entry.verdict.spell(@spelling),
-  ]
+  Sheet { columns: settled_columns, rows }
 }
 
 fn number(amount: Amount?) -> Text {

@@ -45,7 +45,7 @@ fn Report.worksheet_block(self, entry: Uncertain, latest: Map<(Tag, Kind), Lates
   // Unlike the lists, this keeps any fraction of a second, which a decision needs.
   at = "{time.date(measurement.at)} {time.time_of_day(measurement.at)}"
   offer = "# {at} {number(measurement.amount)} {unit} ="
-  for tag in @named_candidates(entry) {
+  for tag in @candidates(entry).named {
     block += "{offer} {tag.spell(@spelling)}"
     if latest.get((tag, measurement.kind)) is some(last) {
       block += " # last {number(last.amount)} {unit} on {last.date}"
