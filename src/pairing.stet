@@ -160,7 +160,9 @@ pub fn pair(events: [Event]) -> Pairing {
     invariant turn.knows_fish_in_hand(events, position)
     invariant turn.knows_empty_bench(events, position)
 
-    // The turn is true to the records.
+    // The turn is true to the records. The first of these keeps the index below in range, and
+    // whole_capture.stet's lemmas aren't proved if it's inside a term.
+    invariant if turn.fish.size > 0 and not turn.has_damage { handlings.size > 0 }
     invariant turn.fills_last_record(events, handlings, position)
     invariant turn.knows_record_dates(events, handlings)
     invariant turn.keeps_its_fish(events, handlings, position)

@@ -84,12 +84,11 @@ spec fn is_cleared(events: [Event], position: Int) -> Bool {
 
 // A lone fish's next measurement can go to the last record, unless the turn has a doubt about it.
 spec fn Turn.fills_last_record(self, events: [Event], handlings: [Handling], end: Int) -> Bool {
-  (if @fish.size > 0 and not @has_damage { handlings.size > 0 })
-    and if @has_lone_fish() and @progress != :finished {
-      last = handlings[handlings.size - 1]
-      (@has_repeated_weight or @is_filling(events, last, end))
-        and if @progress == :scanned { @knows_turn_before(events, last.start) }
-    }
+  if @has_lone_fish() and @progress != :finished {
+    last = handlings[handlings.size - 1]
+    (@has_repeated_weight or @is_filling(events, last, end))
+      and if @progress == :scanned { @knows_turn_before(events, last.start) }
+  }
 }
 
 // Whether this is the record of the turn's fish, which came to the bench alone and has only the
