@@ -45,7 +45,7 @@ README.md explains *turn*, *in hand*, *reprint* and *repeat*.
 ### Pairing
 
 - Once a turn has a length, or a second weight that's no reprint, the rest of its measurements are
-  uncertain.
+  uncertain, apart from reprints.
 - Skipped lines may come between a weight and its reprint, and so may scans of any fish that's in
   hand. A reprint can end a turn like any other measurement, so after scan A, weight, scan A,
   reprint, scan B, B gets its own numbers.
