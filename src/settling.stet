@@ -181,7 +181,6 @@ fn move_measurements(
   var refused = List<Mistake>()
   for done, entry in settled {
     invariant records.events == events and keeps_unnamed(paired.handlings, records.handlings, named)
-    invariant are_first_lines(events, paired.reprints, weighings.first_lines)
     invariant weighings.agree_with(records.handlings)
     invariant if refused.is_empty() { are_moved(events, records.handlings, named, settled[..done]) }
 

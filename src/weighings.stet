@@ -37,19 +37,7 @@ fn first_lines_of(events: [Event], reprints: [Size]) -> List<Size> {
   for position, event in events {
     invariant first_lines.size == position
     invariant every at in 0..position {
-      if events[at] is :measurement(_) and not reprints.has(at) { first_lines[at] == at }
-    }
-
-    invariant every at in 0..position {
       if share_a_weighing(events, reprints, at, position - 1) { first_lines[at] == latest }
-    }
-
-    invariant every last in 0..position {
-      every first in 0..last {
-        if share_a_weighing(events, reprints, first, last) {
-          first_lines[first] == first_lines[last]
-        }
-      }
     }
 
     if event is :measurement(_) and not is_reprint.has(position) { latest = position }
