@@ -243,8 +243,7 @@ record's date.
   fish, and a clock that's put forward is a pause. A decimal tag whose code is under 400 can read as
   a hexadecimal one if it loses its last two digits.
 - A line that's damaged into a comment or an empty line can't always be noticed.
-- If a scan is garbled, its fish is unknown, so a measurement that it would have put in doubt may go
-  to another fish.
+- Garbling a real scan can settle a doubt, since that fish is then unknown.
 - A capture that's given twice is reported, and its fish are listed twice until you correct it.
 
 ### Tanks
@@ -281,7 +280,8 @@ printing a tag, and finding pauses, times that go back and lines that have run t
 damage, before any decisions:
 
 - Each measurement is in exactly one record, is listed once as uncertain, or is a reprint. A weight
-  is a reprint exactly when it equals the one before, with only scans of fish in hand between them.
+  is a reprint exactly when it equals the weight before it, with nothing between them but scans of
+  fish in hand.
 - Each record and each uncertain measurement has the name from the last tank change.
 - Nothing is paired across a tank change, a pause, damage or another fish's scan. A fish gets no
   weight if another was scanned, or a line was damaged, since the last measurement or clear bench.
@@ -298,7 +298,7 @@ weighed still gets its length, that one with no measurement has a record, and th
 a new record after damage on another date. Tests on short captures check that, apart from the limits
 above, one slip for each fish gives none another's measurement, and a reprint costs no fish one.
 They also check that an added garbled line or a wrong hour settles no doubt where no two weights or
-lengths are equal, and that within one date such a line neither adds a record nor loses one.
+lengths are equal, and that within one date a garbled line neither adds a record nor loses one.
 
 **Decisions.** These are proved for every list of decisions that isn't refused:
 
